@@ -1,0 +1,101 @@
+// The Markov chain of a model: which mode a sequence starts in, and the chances of switching.
+
+// Modes are numbered from 0.
+pub type Mode = Size
+pub type ModeCount = Size where it >= 1
+
+pub data Transition { from: Mode, to: Mode }
+
+// The modes, and which of them may follow which.
+pub data Topology { mode_count: ModeCount, forbidden: Set<Transition> = Set() }
+
+pub fn Topology.allows(self, from: Mode, to: Mode) -> Bool {
+  not @forbidden.has(Transition { from, to })
+}
+
+// Counts the modes that may follow this one, which can include itself.
+fn Topology.successor_count(self, from: Mode) -> Int {
+  List.filled_by(@mode_count, to => @allows(from, to)).count(is_allowed => is_allowed)
+}
+
+// Finds a mode that can be neither kept nor left, so that its chances couldn't add up to 1.
+pub fn Topology.dead_end(self) -> Mode? {
+  for mode in 0..@mode_count {
+    if @successor_count(mode) == 0 { return mode }
+  }
+
+  none
+}
+
+// Counts the chances that a fit is free to choose. The last of each row follows from the others.
+pub fn Topology.parameter_count(self) -> Int {
+  var count = @mode_count - 1
+  for mode in 0..@mode_count { count += @successor_count(mode) - 1 }
+  count
+}
+
+// How often sequences are expected to have started in each mode, and to have made each transition.
+pub data Counts { initial: List<F64>, transitions: List<List<F64>> }
+
+pub fn Counts.zero(mode_count: Size) -> Counts {
+  zeros = List.filled(mode_count, 0.0)
+  Counts { initial: zeros, transitions: List.filled(mode_count, zeros) }
+}
+
+pub type Chain {
+  pub readonly topology: Topology,
+  // `initial[mode]` is the chance that a sequence starts in that mode.
+  pub readonly initial: List<F64>,
+  // `transitions[from][to]` is the chance that a step in `from` is followed by one in `to`.
+  pub readonly transitions: List<List<F64>>,
+}
+  claim @transitions.size == @topology.mode_count
+  claim every row in @transitions { row.size == @topology.mode_count }
+  claim every from, row in @transitions {
+    every to, chance in row {
+      if @topology.forbidden.has(Transition { from, to }) { chance == 0.0 }
+    }
+  }
+
+// Returns the chain that makes the counts likeliest.
+internal fn Chain.from_counts(topology: Topology, counts: Counts) -> Chain {
+  claim identical(result.topology, topology)
+
+  size = topology.mode_count
+  initial = shares(counts.initial[..size], List.filled(size, true))
+  transitions = List.filled_by(size, from => {
+    shares(counts.transitions[from], List.filled_by(size, to => topology.allows(from, to)))
+  })
+
+  Chain { topology, initial, transitions }
+}
+
+// Returns the chain in which all that's allowed is equally likely.
+internal fn Chain.even(topology: Topology) -> Chain {
+  Chain.from_counts(topology, Counts.zero(topology.mode_count))
+}
+
+// Divides a probability of 1 among the allowed choices, by their counts, or evenly if they have
+// none.
+fn shares(counts: [F64], is_allowed: [Bool]) -> List<F64> {
+  require counts.size == is_allowed.size
+
+  claim result.size == is_allowed.size
+  claim every at, share in result { is_allowed[at] or share == 0.0 }
+
+  total = List.filled_by(counts.size, at => if is_allowed[at] { counts[at] } else { 0.0 }).sum()
+  even_share = 1.0 / F64(is_allowed.count(each => each))
+  List.filled_by(counts.size, at => {
+    if not is_allowed[at] { 0.0 } else if total == 0.0 { even_share } else { counts[at] / total }
+  })
+}
+
+// Returns the mean number of steps that a stay in this mode lasts, or none if it's never left.
+pub fn Chain.typical_stay(self, mode: Mode) -> F64? {
+  require mode < @transitions.size
+
+  // Subtracting the chance of staying from 1 would round a very rare exit away.
+  row = @transitions[mode]
+  stay = 1.0 / (row[..mode].sum() + row[mode + 1..].sum())
+  if stay.is_finite() { stay } else { none }
+}
