@@ -1,0 +1,196 @@
+// Estimates the mode at each step of one sequence, by the forward-backward algorithm. Nothing here
+// ever sees two sequences, so no transition can be counted between them.
+//
+// One table, with a row for each step and a column for each mode, is rewritten in place. It starts
+// as scores, becomes log beliefs on the way forward, and becomes probabilities on the way back.
+
+import ./chain { Chain, Counts, Mode }
+import ./problem { Position, Problem }
+
+// A sum of chances that's smaller than this may be missing terms that underflowed.
+const smallest_safe_sum = 1e-200
+
+// The known mode of some of a sequence's steps.
+pub type Labels = Map<Size, Mode>
+
+pub data Inference {
+  // `probabilities[step][mode]` is the chance of that mode, given the whole sequence.
+  probabilities: List<List<F64>>,
+  // The natural logarithm of the likelihood of the observations and the labels together.
+  log_likelihood: F64,
+}
+
+// `scores[step][mode]` is the log-likelihood of a step's observation in that mode. The sequence's
+// expected start and transitions are added to `counts`, and its number is only for failures.
+internal fn infer(
+  chain: Chain,
+  take scores: List<List<F64>>,
+  labels: Labels,
+  sequence: Size,
+  edit counts: Counts,
+) -> Inference fails Problem {
+  claim if succeeds { result.probabilities.size == (old scores).size }
+  claim if succeeds { keeps_labels(result.probabilities, labels) }
+
+  var rows = take scores
+  log_likelihood = forward(chain, edit rows, labels, sequence)
+  backward(chain, edit rows, labels, edit counts)
+  Inference { probabilities: rows, log_likelihood }
+}
+
+pub spec fn keeps_labels(probabilities: [List<F64>], labels: Labels) -> Bool {
+  every step, row in probabilities {
+    if labels.get(step) is some(label) { is_certain(row, label) }
+  }
+}
+
+pub spec fn is_certain(row: [F64], label: Int) -> Bool {
+  0 <= label < row.size and every mode, chance in row {
+    chance == if mode == label { 1.0 } else { 0.0 }
+  }
+}
+
+// Turns scores into log beliefs, and returns the log-likelihood. A belief is the chance of a mode
+// given the steps so far, relative to the likeliest one's. They're kept as logarithms because a
+// mode that can't be entered again may fall below the smallest float, and still turn out to be
+// right.
+fn forward(chain: Chain, edit rows: [List<F64>], labels: Labels, sequence: Size) -> F64 {
+  var arrivals = Arrivals.new(chain.topology.mode_count), log_likelihood = 0.0
+  for step in 0..rows.size {
+    at = Position { sequence, step }
+    edit row = rows[step]
+    if labels.get(step) is some(label) {
+      score = row[label]
+      row.fill(-F64.infinity())
+      row[label] = score
+    }
+
+    // An outlier's scores can be so low that adding the chances to them would change nothing.
+    log_likelihood += subtract_peak(edit row) else fail Problem.impossible(at)
+    for mode in 0..row.size {
+      row[mode] += if step == 0 {
+        chain.initial[mode].ln()
+      } else {
+        arrivals.log_total(chain, mode)
+      }
+    }
+
+    log_likelihood += subtract_peak(edit row) else fail Problem.impossible(at)
+    if not log_likelihood.is_finite() { fail Problem.overflow(at) }
+    arrivals.leave_from(row)
+  }
+
+  if rows.is_empty() { 0.0 } else { log_likelihood + arrivals.beliefs.sum().ln() }
+}
+
+// Turns log beliefs into probabilities. The probability of each mode at the following step is
+// divided among the modes that it may have come from, and each part is an expected transition.
+fn backward(chain: Chain, edit rows: [List<F64>], labels: Labels, edit counts: Counts) {
+  claim keeps_labels(rows, labels)
+
+  var arrivals = Arrivals.new(chain.topology.mode_count)
+  for step in reverse 0..rows.size {
+    invariant every later in step..rows.size {
+      if labels.get(later) is some(label) { is_certain(rows[later], label) }
+    }
+
+    arrivals.leave_from(rows[step])
+    if step == rows.size - 1 {
+      rows[step].copy_from(arrivals.beliefs)
+    } else {
+      arrivals.trace_back(chain, rows[step + 1], edit rows[step], edit counts.transitions)
+    }
+
+    normalize(edit rows[step], labels.get(step))
+  }
+
+  if rows.first() is some(first) {
+    for mode, chance in first { counts.initial[mode] += chance }
+  }
+}
+
+// Makes a row add up to 1. In a labeled row, all of the weight is already on the label.
+fn normalize(edit row: [F64], label: Mode?) {
+  claim if label is some(mode) { is_certain(row, mode) }
+
+  if label is some(mode) {
+    row.fill(0.0)
+    row[mode] = 1.0
+  } else {
+    total = row.sum()
+    for edit chance in row { chance /= total }
+  }
+}
+
+// Subtracts the largest logarithm from them all and returns it, or none if all are logarithms of 0.
+fn subtract_peak(edit logarithms: [F64]) -> F64? {
+  peak = try logarithms.max()
+  if peak == -F64.infinity() { return none }
+  for edit logarithm in logarithms { logarithm -= peak }
+  peak
+}
+
+// The ways of getting from one step's beliefs to a mode at the next step. `weights` has one for
+// each mode that may be left.
+type Arrivals { log_beliefs: List<F64>, beliefs: List<F64>, weights: List<F64> }
+
+// A chance of `sum * log_scale.exp()`.
+data Scaled { sum: F64, log_scale: F64 = 0.0 }
+
+fn Arrivals.new(mode_count: Size) -> Arrivals {
+  zeros = List.filled(mode_count, 0.0)
+  Arrivals { log_beliefs: zeros, beliefs: zeros, weights: zeros }
+}
+
+fn Arrivals.leave_from(edit self, log_beliefs: [F64]) {
+  for mode, log_belief in log_beliefs {
+    @log_beliefs[mode] = log_belief
+    @beliefs[mode] = log_belief.exp()
+  }
+}
+
+// Sets the weights for arriving in a mode, and returns their sum.
+fn Arrivals.weigh(edit self, chain: Chain, to: Mode) -> Scaled {
+  var sum = 0.0
+  for from, belief in @beliefs {
+    @weights[from] = belief * chain.transitions[from][to]
+    sum += @weights[from]
+  }
+
+  if sum >= smallest_safe_sum { Scaled { sum } } else { @weigh_by_logarithms(chain, to) }
+}
+
+fn Arrivals.weigh_by_logarithms(edit self, chain: Chain, to: Mode) -> Scaled {
+  for from, log_belief in @log_beliefs {
+    @weights[from] = log_belief + chain.transitions[from][to].ln()
+  }
+
+  // With no way to arrive, every weight comes out as 0, whatever the scale.
+  log_scale = subtract_peak(edit @weights) else 0.0
+  for edit weight in @weights { weight = weight.exp() }
+  Scaled { sum: @weights.sum(), log_scale }
+}
+
+fn Arrivals.log_total(edit self, chain: Chain, to: Mode) -> F64 {
+  total = @weigh(chain, to)
+  total.sum.ln() + total.log_scale
+}
+
+// Works out a step's probabilities from the next step's, and counts the transitions between them.
+fn Arrivals.trace_back(
+  edit self,
+  chain: Chain,
+  next: [F64],
+  edit row: [F64],
+  edit transitions: [List<F64>],
+) {
+  row.fill(0.0)
+  for to, chance in next {
+    if chance == 0.0 { continue }
+    scale = chance / @weigh(chain, to).sum
+    for from, weight in @weights {
+      row[from] += weight * scale
+      transitions[from][to] += weight * scale
+    }
+  }
+}

@@ -1,0 +1,89 @@
+import random
+import ./all_paths { are_near }
+import ./chain { Topology, Transition }
+
+// Some transitions are forbidden, and some are nearly too rare for a float.
+fn random_chain(edit rng: random.Rng) -> Chain {
+  var topology = Topology { mode_count: 1 + rng.below(3) }
+  var counts = Counts.zero(topology.mode_count)
+  for from in 0..topology.mode_count {
+    counts.initial[from] = if rng.chance(0.2) { 0.0 } else { rng.float() }
+    open = rng.below(topology.mode_count)
+    for to in 0..topology.mode_count {
+      counts.transitions[from][to] = if rng.chance(0.1) { 1e-310 } else { rng.float() }
+      if to != open and rng.chance(0.4) { topology.forbidden.add(Transition { from, to }) }
+    }
+  }
+
+  Chain.from_counts(topology, counts)
+}
+
+fn random_score(edit rng: random.Rng) -> F64 {
+  match rng.below(12) {
+    0 => -F64.infinity()
+    1..=3 => 1000.0 * rng.normal()
+    else => rng.normal()
+  }
+}
+
+test "inference agrees with weighing every path" {
+  var rng = random.new(1), possible = 0
+  for _ in 0..3000 {
+    chain = random_chain(edit rng)
+    modes = chain.initial.size
+    scores = List.filled_by(rng.below(7), _ => List.filled_by(modes, _ => random_score(edit rng)))
+    var labels = Labels(), counts = Counts.zero(modes)
+    for step in 0..scores.size {
+      if rng.chance(0.2) { labels[step] = rng.below(modes) }
+    }
+
+    exact = all_paths.weigh(chain.initial, chain.transitions, scores, labels) else {
+      expect infer(chain, scores, labels, 0, edit counts) fails :impossible(_)
+      continue
+    }
+
+    found = infer(chain, scores, labels, 0, edit counts)
+    expect found.log_likelihood.is_near(exact.log_likelihood, 1e-9)
+    expect are_near(found.probabilities, exact.probabilities)
+    expect are_near(counts.transitions, exact.transitions)
+    expect are_near([counts.initial], [exact.probabilities.first() else List.filled(modes, 0.0)])
+    possible += 1
+  }
+
+  expect 2000 < possible < 2900
+}
+
+fn one_way() -> Chain {
+  Chain.even(Topology { mode_count: 2, forbidden: Set.of([Transition { from: 1, to: 0 }]) })
+}
+
+test "a late label revives a mode that had become too unlikely for a float" {
+  var counts = Counts.zero(2)
+  scores = List.filled(5000, [-50.0, 0.0].list())
+  found = infer(one_way(), scores, Map.of_pairs([(4999, 0)]), 0, edit counts)
+  expect found.probabilities.all(row => row == [1.0, 0.0])
+  expect found.log_likelihood.is_near(5000.0 * (0.5.ln() - 50.0), 1e-6)
+  expect are_near(counts.transitions, [[4999.0, 0.0], [0.0, 0.0]])
+}
+
+test "an outlier that all modes score alike says nothing about the mode" {
+  var counts = Counts.zero(2)
+  found = infer(one_way(), [[0.0, 0.0], [-1e30, -1e30]], Map(), 0, edit counts)
+  expect are_near(found.probabilities, [[0.5, 0.5], [0.25, 0.75]])
+}
+
+test "labels that need a forbidden transition are refused" {
+  var counts = Counts.zero(2)
+  scores = List.filled(4, [0.0, 0.0].list())
+  labels: Labels = Map.of_pairs([(0, 1), (2, 0)])
+  expect infer(one_way(), scores, labels, 7, edit counts) fails :impossible(Position {
+    sequence: 7,
+    step: 2,
+  })
+}
+
+test "scores that add up to infinity are refused" {
+  var counts = Counts.zero(2)
+  scores = List.filled(2, List.filled(2, each(1e308, -1e308)))
+  expect infer(one_way(), scores, Map(), 0, edit counts) fails :overflow(_)
+}
