@@ -3,7 +3,12 @@
 // Both numbers count from 0.
 pub data Position { sequence: Size, step: Size }
 
-pub type Problem = impossible(Position) | overflow(Position)
+pub type Problem =
+  | label_without_step(Position)
+  | label_without_mode(Position)
+  | bad_score(Position)
+  | impossible(Position)
+  | overflow(Position)
 
 Position is Shown {
   fn text(self) -> Text { "step {@step} of sequence {@sequence}" }
@@ -12,6 +17,9 @@ Position is Shown {
 Problem is Shown {
   fn text(self) -> Text {
     match self {
+      :label_without_step(at) => "there's a label for {at}, which is past its end"
+      :label_without_mode(at) => "there are too few modes for the label on {at}"
+      :bad_score(at) => "a mode's score is NaN or positive infinity for {at}"
       :impossible(at) => "the scores, labels and transitions leave no possible mode for {at}"
       :overflow(at) => "the log-likelihood is too large for a float at {at}"
     }

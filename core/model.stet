@@ -1,0 +1,103 @@
+// A hidden Markov model over the user's own types, and what it says about their sequences.
+
+import ./chain { Chain, Counts }
+import ./inference { Labels, is_certain }
+import ./problem { Position, Problem }
+
+// One unbroken run of observations. `labels` maps a step to the mode that it's known to be in.
+pub data Sequence<Observation: Owned> { observations: List<Observation>, labels: Labels = Map() }
+
+// The kind of distribution that each mode has, such as a normal one.
+pub data Family<Observation, Parameters> {
+  // Returns the natural logarithm of an observation's probability or density in one mode. That's
+  // negative infinity if the mode can't produce it.
+  score: fn(Parameters, Observation) -> F64,
+  // Returns the parameters with the highest weighted sum of scores, or none if there aren't any.
+  // It gets the observations of all the sequences, in order, and a weight from 0 to 1 for each.
+  // The weights have a positive sum.
+  refit: fn([Observation], [F64]) -> Parameters?,
+  // How many numbers `refit` is free to choose, for the size penalty.
+  parameter_count: u32,
+}
+
+pub data Model<Parameters: Owned> { chain: Chain, modes: List<Parameters> }
+  where modes.size == chain.topology.mode_count
+
+// What a model says about some sequences.
+pub data Estimate {
+  // `probabilities[sequence][step][mode]` is the chance of that mode, given the whole sequence.
+  probabilities: List<List<List<F64>>>,
+  counts: Counts,
+  // The natural logarithm of the likelihood of all the observations and labels together.
+  log_likelihood: F64,
+}
+
+// Estimates the mode at each step of some sequences, which the model needn't have been fitted to.
+pub fn Model.estimate<Parameters: Owned, Observation: Owned>(
+  self,
+  family: Family<Observation, Parameters>,
+  sequences: [Sequence<Observation>],
+) -> Estimate fails Problem {
+  claim if succeeds { keeps_all_labels(result.probabilities, sequences) }
+
+  check_labels(sequences, @modes.size)
+  var probabilities = List<List<List<F64>>>()
+  var counts = Counts.zero(@modes.size), log_likelihood = 0.0
+  for number, sequence in sequences {
+    invariant keeps_all_labels(probabilities, sequences[..number])
+
+    scores = score_steps(family, @modes, sequence.observations, number)
+    found = inference.infer(@chain, scores, sequence.labels, number, edit counts)
+    log_likelihood += found.log_likelihood
+    if not log_likelihood.is_finite() { fail :overflow(Position { sequence: number, step: 0 }) }
+    probabilities.push(found.probabilities)
+  }
+
+  Estimate { probabilities, counts, log_likelihood }
+}
+
+// Every step has a row, and a labeled step's row is 1 for its label and 0 for the other modes.
+pub spec fn keeps_all_labels<Observation: Owned>(
+  probabilities: [List<List<F64>>],
+  sequences: [Sequence<Observation>],
+) -> Bool {
+  probabilities.size == sequences.size and every number, sequence in sequences {
+    rows = probabilities[number]
+    rows.size == sequence.observations.size and every step, label in sequence.labels {
+      step < rows.size and is_certain(rows[step], label)
+    }
+  }
+}
+
+// Refuses a label that would otherwise be lost.
+pub fn check_labels<Observation: Owned>(sequences: [Sequence<Observation>], mode_count: Size) {
+  claim fails == any sequence in sequences {
+    any step, label in sequence.labels { step >= sequence.observations.size or label >= mode_count }
+  }
+
+  for number, sequence in sequences {
+    for step, label in sequence.labels {
+      at = Position { sequence: number, step }
+      if step >= sequence.observations.size { fail Problem.label_without_step(at) }
+      if label >= mode_count { fail Problem.label_without_mode(at) }
+    }
+  }
+}
+
+fn score_steps<Observation, Parameters>(
+  family: Family<Observation, Parameters>,
+  modes: [Parameters],
+  observations: [Observation],
+  sequence: Size,
+) -> List<List<F64>> {
+  claim if succeeds { result.size == observations.size }
+
+  rows = observations.map(observation => modes.map(mode => family.score(mode, observation)))
+  for step, row in rows {
+    if row.any(score => score.is_nan() or score == F64.infinity()) {
+      fail Problem.bad_score(Position { sequence, step })
+    }
+  }
+
+  rows
+}

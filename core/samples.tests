@@ -1,0 +1,52 @@
+// A family and some simulated data, for the tests to share.
+
+import random
+import ./chain { Transition }
+import ./model { Family, Sequence }
+
+pub data Normal { mean: F64, deviation: F64 = 1.0 }
+
+pub fn score_normal(mode: Normal, x: F64) -> F64 {
+  -0.5 * ((x - mode.mean) / mode.deviation).powi(2) - mode.deviation.ln() - 0.9189385332046727
+}
+
+// This also checks what a Family promises of the weights.
+pub fn refit_normal(xs: [F64], weights: [F64], min_deviation: F64) -> Normal? {
+  total = weights.sum()
+  if xs.size != weights.size or total == 0.0 or not weights.all(weight => 0.0 <= weight <= 1.0) {
+    panic("refit was given bad weights")
+  }
+
+  var mean = 0.0, variance = 0.0
+  for at, x in xs { mean += weights[at] * x / total }
+  for at, x in xs { variance += weights[at] * (x - mean).powi(2) / total }
+  Normal { mean, deviation: max(variance.sqrt(), min_deviation) }
+}
+
+pub fn normal(min_deviation: F64 = 0.05) -> Family<F64, Normal> {
+  Family { score: score_normal, refit: refit_normal(_, _, min_deviation), parameter_count: 2 }
+}
+
+pub fn sequence(observations: [F64], labels: [(Size, Size)] = []) -> Sequence<F64> {
+  Sequence { observations, labels: Map.of_pairs(labels) }
+}
+
+pub fn transitions(pairs: [(Size, Size)]) -> List<Transition> {
+  pairs.map(((from, to)) => Transition { from, to })
+}
+
+// Starts in mode 0, and adds noise with a deviation of 1 to each mode's mean.
+pub fn simulated(
+  edit rng: random.Rng,
+  means: [F64],
+  chances: [List<F64>],
+  steps: Size,
+) -> Sequence<F64> {
+  var mode = 0, observations = List<F64>()
+  for _ in 0..steps {
+    observations.push(means[mode] + rng.normal())
+    mode = rng.weighted(chances[mode]) else panic("every row has a chance")
+  }
+
+  Sequence { observations }
+}
