@@ -1,5 +1,7 @@
 // The reasons why there may be no model.
 
+import ./chain { Mode }
+
 // Both numbers count from 0.
 pub data Position { sequence: Size, step: Size }
 
@@ -9,6 +11,7 @@ pub type Problem =
   | bad_score(Position)
   | impossible(Position)
   | overflow(Position)
+  | refit_declined(Mode)
 
 Position is Shown {
   fn text(self) -> Text { "step {@step} of sequence {@sequence}" }
@@ -22,6 +25,7 @@ Problem is Shown {
       :bad_score(at) => "a mode's score is NaN or positive infinity for {at}"
       :impossible(at) => "the scores, labels and transitions leave no possible mode for {at}"
       :overflow(at) => "the log-likelihood is too large for a float at {at}"
+      :refit_declined(mode) => "the refit function found no parameters for mode {mode}"
     }
   }
 }
