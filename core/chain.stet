@@ -58,8 +58,8 @@ pub type Chain {
   }
 
 // Returns the chain that makes the counts likeliest.
-internal fn Chain.from_counts(topology: Topology, counts: Counts) -> Chain {
-  claim identical(result.topology, topology)
+internal fn Chain.from_counts(take topology: Topology, counts: Counts) -> Chain {
+  claim identical(result.topology, old topology)
 
   size = topology.mode_count
   initial = shares(counts.initial[..size], List.filled(size, true))

@@ -1,0 +1,97 @@
+// Makes a random starting guess, knowing nothing of the observations but how to score and refit.
+//
+// Refitting to random weights would make every mode nearly the average of the data, and training
+// would stall there. So each mode starts from a few steps: those labeled with it, or else a short
+// run. As in k-means++, a run is likelier to be picked where the modes so far fit badly.
+
+import random
+import ./chain { Chain, Counts, Mode, Topology }
+import ./model { Model }
+import ./problem { Problem }
+import ./training { Dataset }
+
+// Short runs suit modes that switch often, and long ones suit modes that overlap.
+const run_lengths = [1, 2, 4, 8, 16, 32]
+
+pub fn guess<Observation: Owned, Parameters: Owned + Copy>(
+  dataset: Dataset<Observation, Parameters>,
+  topology: Topology,
+  edit rng: random.Rng,
+) -> Model<Parameters> fails Problem {
+  require not dataset.observations.is_empty()
+
+  claim if succeeds { identical(result.chain.topology, topology) }
+
+  modes = guess_modes(dataset, topology.mode_count, edit rng)
+  Model { chain: guess_chain(topology, edit rng), modes }
+}
+
+// Every allowed transition gets some chance, since training can never raise one from 0.
+fn guess_chain(topology: Topology, edit rng: random.Rng) -> Chain {
+  size = topology.mode_count
+  stickiness = 10.0 * F64(size) * rng.float().powi(3)
+  transitions = List.filled_by(size, from => {
+    List.filled_by(size, to => 1.0 + if from == to { stickiness } else { rng.float() })
+  })
+
+  Chain.from_counts(topology, Counts { initial: List.filled(size, 1.0), transitions })
+}
+
+fn guess_modes<Observation: Owned, Parameters: Owned + Copy>(
+  dataset: Dataset<Observation, Parameters>,
+  mode_count: Size,
+  edit rng: random.Rng,
+) -> List<Parameters> fails Problem {
+  size = dataset.observations.size
+  run_length = run_lengths[rng.below(run_lengths.size)]
+  background = 10.0.pow(-1.0 - 7.0 * rng.float().powi(2))
+
+  labeled = labeled_steps(dataset, mode_count)
+  var order = List.filled_by(mode_count, mode => mode)
+  rng.shuffle(edit order)
+  order.sort_by(mode => labeled[mode].is_empty())
+
+  // A step's shortfall is how much worse the modes so far score it than one fitted to all the data.
+  pooled = dataset.refit(order[0], List.filled(size, 1.0))
+  pooled_scores = dataset.observations.map(observation => dataset.family.score(pooled, observation))
+  var shortfalls = List.filled(size, F64.infinity()), modes = List.filled(mode_count, pooled)
+  for mode in order {
+    steps = if labeled[mode].is_empty() {
+      pick_run(shortfalls, run_length, edit rng)
+    } else {
+      copy labeled[mode]
+    }
+
+    // The other steps get a little weight, so that the mode doesn't rule their observations out.
+    var weights = List.filled(size, background * F64(steps.size) / F64(size))
+    for step in steps { weights[step] = 1.0 }
+    modes[mode] = dataset.refit(mode, weights)
+    for step, observation in dataset.observations {
+      shortfall = pooled_scores[step] - dataset.family.score(modes[mode], observation)
+      shortfalls[step] = min(shortfalls[step], shortfall)
+    }
+  }
+
+  modes
+}
+
+// Any step is as good as another if no mode has been placed yet, or none falls short.
+fn pick_run(shortfalls: [F64], length: Int, edit rng: random.Rng) -> List<Int> {
+  middle = rng.weighted(shortfalls) else rng.below(shortfalls.size)
+  start = max(middle - length / 2, 0)
+  List.filled_by(min(length, shortfalls.size - start), offset => start + offset)
+}
+
+// Lists the steps that are labeled with each mode, as positions in `dataset.observations`.
+pub fn labeled_steps<Observation: Owned, Parameters: Owned>(
+  dataset: Dataset<Observation, Parameters>,
+  mode_count: Size,
+) -> List<List<Int>> {
+  var steps = List.filled(mode_count, List<Int>()), offset = 0
+  for sequence in dataset.sequences {
+    for step, label in sequence.labels { steps[label].push(offset + step) }
+    offset += sequence.observations.size
+  }
+
+  steps
+}

@@ -1,0 +1,29 @@
+import ./samples { normal, sequence, simulated, transitions }
+
+test "a guess gives every allowed transition a chance" (seed: u32) {
+  var rng = random.new(seed)
+  sequences = [sequence([1.0])]
+  topology = Topology { mode_count: 2, forbidden: Set.of(transitions([(0, 0)])) }
+  chain = guess(Dataset(normal(), sequences), topology, edit rng).chain
+  expect chain.transitions[0] == [0.0, 1.0]
+  expect (chain.initial + chain.transitions[1]).all(chance => chance > 0.0)
+}
+
+test "a labeled mode starts from its labeled steps" (seed: u32) {
+  var rng = random.new(seed)
+  sequences = [sequence([0.0, 10.0], [(0, 2)]), sequence([0.0, 10.0, 20.0], [(2, 0)])]
+  modes = guess(Dataset(normal(), sequences), Topology { mode_count: 3 }, edit rng).modes
+  expect modes[0].mean.is_near(20.0, 2.0) and modes[2].mean.is_near(0.0, 2.0)
+}
+
+test "most guesses put two modes in different regimes, even if one is rare" {
+  var rng = random.new(1), apart = 0
+  sequences = [simulated(edit rng, [0.0, 20.0], [[0.99, 0.01], [0.1, 0.9]], 1000)]
+  dataset = Dataset(normal(), sequences)
+  for _ in 0..100 {
+    modes = guess(dataset, Topology { mode_count: 2 }, edit rng).modes
+    if (modes[0].mean - modes[1].mean).abs() > 5.0 { apart += 1 }
+  }
+
+  expect apart >= 80
+}
