@@ -1,6 +1,6 @@
 // The reasons why there may be no model.
 
-import ./chain { Mode }
+import ./chain { Mode, Transition }
 
 // Both numbers count from 0.
 pub data Position { sequence: Size, step: Size }
@@ -12,6 +12,9 @@ pub type Problem =
   | impossible(Position)
   | overflow(Position)
   | refit_declined(Mode)
+  | no_steps
+  | transition_without_mode(Transition)
+  | dead_end(Mode)
 
 Position is Shown {
   fn text(self) -> Text { "step {@step} of sequence {@sequence}" }
@@ -26,6 +29,10 @@ Problem is Shown {
       :impossible(at) => "the scores, labels and transitions leave no possible mode for {at}"
       :overflow(at) => "the log-likelihood is too large for a float at {at}"
       :refit_declined(mode) => "the refit function found no parameters for mode {mode}"
+      :no_steps => "the sequences have no observations"
+      :transition_without_mode(Transition { from, to }) =>
+        "there are too few modes to forbid the transition from {from} to {to}"
+      :dead_end(mode) => "every transition from mode {mode} is forbidden, even to itself"
     }
   }
 }

@@ -1,0 +1,109 @@
+// Fits one number of modes, by training several random guesses and keeping the best.
+
+import parallel
+import random
+import ./chain { Counts, Topology }
+import ./guessing
+import ./model { Model, check_labels, keeps_all_labels }
+import ./problem { Problem }
+import ./rating { Criterion, Rating, is_best_of, rate, recommend }
+import ./training { Dataset, Stopping, Trained, train }
+
+pub data Options {
+  // Training only finds the best model near its guess, so it's done from this many guesses.
+  starts: Size where it >= 1 = 20,
+  stopping: Stopping = Stopping {},
+  criterion: Criterion = :bic,
+  // A mode counts as used if it's the likeliest one at this many steps.
+  min_steps: Size where it >= 1 = 1,
+}
+
+pub data Fit<Parameters: Owned> {
+  model: Model<Parameters>,
+  // `probabilities[sequence][step][mode]` is the chance of that mode, given the whole sequence.
+  probabilities: List<List<List<F64>>>,
+  // How much evidence is behind each of the model's chances.
+  counts: Counts,
+  rating: Rating,
+  iterations: Size,
+  // This is false if training ran out of iterations.
+  is_converged: Bool,
+  // The rating of each start that gave a model. If few are near the best, more may find a better.
+  starts: List<Rating>,
+  // Why each of the other starts gave none.
+  failed_starts: List<Problem>,
+}
+
+// Lists the mean number of steps that a stay lasts in each mode, or none for one that's never left.
+pub fn Fit.typical_stays(self) -> List<F64?> {
+  List.filled_by(@model.modes.size, mode => @model.chain.typical_stay(mode))
+}
+
+data Start<Parameters: Owned> { trained: Trained<Parameters>, rating: Rating }
+type Outcome<Parameters: Owned> = finished(Start<Parameters>) | failed(Problem)
+
+pub fn fit<Observation: Owned, Parameters: Owned + Copy>(
+  dataset: Dataset<Observation, Parameters>,
+  topology: Topology,
+  seed: u64,
+  options: Options,
+) -> Fit<Parameters> fails Problem {
+  claim if succeeds { identical(result.model.chain.topology, topology) }
+  claim if succeeds { keeps_all_labels(result.probabilities, dataset.sequences) }
+  claim if succeeds and result.starts.any(start => start.uses_every_mode) {
+    is_best_of(result.rating, result.starts)
+  }
+
+  if dataset.observations.is_empty() { fail :no_steps }
+  if topology.dead_end() is some(mode) { fail :dead_end(mode) }
+  check_labels(dataset.sequences, topology.mode_count)
+
+  outcomes = parallel.filled_by(options.starts, number => {
+    // Each start has its own random numbers, so the answer doesn't depend on the number of cores.
+    var rng = random.stream(seed, number)
+    Outcome.finished(run_start(dataset, topology, edit rng, options)) catch why { :failed(why) }
+  })
+
+  var starts = List<Start<Parameters>>(), failed_starts = List<Problem>()
+  for outcome in outcomes {
+    invariant every start in starts { identical(start.trained.model.chain.topology, topology) }
+
+    match outcome {
+      :finished(start) => starts.push(start)
+      :failed(problem) => failed_starts.push(problem)
+    }
+  }
+
+  ratings = starts.map(start => start.rating)
+  best = recommend(ratings)
+    else ratings.find_max_by(each => each.log_likelihood)
+    else fail failed_starts[0]
+
+  // The probabilities are as large as the data, so the starts didn't keep theirs.
+  Trained { model, iterations, is_converged } = starts[best].trained
+  estimate = model.estimate(dataset.family, dataset.sequences)
+  Fit {
+    model,
+    probabilities: estimate.probabilities,
+    counts: estimate.counts,
+    rating: ratings[best],
+    iterations,
+    is_converged,
+    starts: ratings,
+    failed_starts,
+  }
+}
+
+fn run_start<Observation: Owned, Parameters: Owned + Copy>(
+  dataset: Dataset<Observation, Parameters>,
+  topology: Topology,
+  edit rng: random.Rng,
+  options: Options,
+) -> Start<Parameters> fails Problem {
+  claim if succeeds { identical(result.trained.model.chain.topology, topology) }
+
+  trained = train(dataset, guessing.guess(dataset, topology, edit rng), options.stopping)
+  estimate = trained.model.estimate(dataset.family, dataset.sequences)
+  size = topology.parameter_count() + topology.mode_count * dataset.family.parameter_count
+  Start { trained, rating: rate(estimate, size, options.criterion, options.min_steps) }
+}

@@ -1,0 +1,72 @@
+import ./core/samples { Normal, normal, sequence, simulated, transitions }
+
+fn two_regimes(edit rng: random.Rng, count: Size, steps: Size) -> List<Sequence<F64>> {
+  List.filled_by(count, _ => simulated(edit rng, [0.0, 4.0], [[0.95, 0.05], [0.2, 0.8]], steps))
+}
+
+test "a fit finds the model behind the data, and one label names its modes" {
+  var rng = random.new(1)
+  var sequences = two_regimes(edit rng, 10, 300)
+  low = each(0, 1)
+  sequences[0].labels[0] = low
+  found = fit(normal(), sequences, 2, edit rng, options: Options { starts: 4 })
+  expect found.is_converged and found.rating.uses_every_mode
+  expect found.rating.parameter_count == 7
+  expect found.model.modes[low].mean.is_near(0.0, 0.15)
+  expect found.model.modes[1 - low].mean.is_near(4.0, 0.15)
+  expect found.model.chain.initial[low] > 0.99
+  expect found.typical_stays()[low] is some(stay) and stay.is_near(20.0, 4.0)
+  expect found.typical_stays()[1 - low] is some(stay) and stay.is_near(5.0, 1.0)
+}
+
+test "sequences that each stay in one regime give no chance of switching" {
+  var rng = random.new(1)
+  sequences = List.filled_by(8, at => simulated(edit rng, [100.0 * F64(at % 2)], [[1.0]], 10))
+  found = fit(normal(), sequences, 2, edit rng)
+  expect found.model.chain.transitions == [[1.0, 0.0], [0.0, 1.0]]
+  expect found.typical_stays() == [none, none]
+}
+
+test "the probabilities and the rating are the returned model's, even if training is cut short" {
+  var rng = random.new(1)
+  sequences = two_regimes(edit rng, 2, 50)
+  options = Options { starts: 4, stopping: Stopping { max_iterations: each(0, 1, 500) } }
+  found = fit(normal(), sequences, 3, edit rng, options: options)
+  again = found.model.estimate(normal(), sequences)
+  expect found.probabilities == again.probabilities
+  expect found.rating.log_likelihood == again.log_likelihood
+}
+
+test "the same random numbers give the same fit, and others give other starts" {
+  var rng = random.new(1), first = random.new(2), second = random.new(2)
+  sequences = two_regimes(edit rng, 2, 50)
+  found = fit(normal(), sequences, 2, edit first)
+  expect fit(normal(), sequences, 2, edit second) == found
+  expect fit(normal(), sequences, 2, edit second).starts != found.starts
+}
+
+test "a start whose mode collapses is set aside, and the fit fails only if they all do" {
+  var rng = random.new(1)
+  fragile = normal(min_deviation: 0.0)
+  found = fit(fragile, [sequence([0.0, 0.0, 0.0, 1.0, 2.0, 1.5, 9.0, 8.0, 7.0, 8.5])], 2, edit rng)
+  expect not found.failed_starts.is_empty()
+  expect found.starts.size + found.failed_starts.size == 20
+  expect fit(fragile, [sequence([1.0, 1.0])], 2, edit rng) fails :bad_score(_)
+}
+
+test "more modes than steps gives a fit that doesn't use them all" {
+  var rng = random.new(1)
+  expect not fit(normal(), [sequence([1.0])], 3, edit rng).rating.uses_every_mode
+}
+
+test "requests that can't be met are refused" {
+  var rng = random.new(1)
+  plain = [sequence([0.0, 1.0])]
+  labeled = [sequence([0.0, 1.0], [(0, 0), (1, 1)])]
+  expect fit(normal(), [], 2, edit rng) fails :no_steps
+  expect fit(normal(), [sequence([])], 2, edit rng) fails :no_steps
+  expect fit(normal(), plain, 2, edit rng, transitions([(1, 2)])) fails :transition_without_mode(_)
+  expect fit(normal(), plain, 2, edit rng, transitions([(1, 0), (1, 1)])) fails :dead_end(1)
+  expect fit(normal(), labeled, 1, edit rng) fails :label_without_mode(_)
+  expect fit(normal(), labeled, 2, edit rng, transitions([(0, 1)])) fails :impossible(_)
+}
