@@ -1,10 +1,11 @@
 // Fits hidden Markov models to many sequences by Baum-Welch, with your own type of observation,
-// forbidden transitions and partly labeled steps.
+// forbidden transitions, partly labeled steps and a choice of the number of modes.
 
 pub module
 
 import random
 import ./core/chain
+import ./core/comparison
 import ./core/fitting
 import ./core/inference
 import ./core/model { keeps_all_labels }
@@ -26,6 +27,8 @@ pub type Stopping = training.Stopping
 pub type Criterion = rating.Criterion
 
 // What you get.
+pub type Comparison<Parameters: Owned> = comparison.Comparison<Parameters>
+pub type Unfitted = comparison.Unfitted
 pub type Fit<Parameters: Owned> = fitting.Fit<Parameters>
 pub type Model<Parameters: Owned> = model.Model<Parameters>
 pub type Chain = chain.Chain
@@ -51,6 +54,52 @@ pub fn fit<Observation: Owned + Copy, Parameters: Owned + Copy>(
   check_forbidden(forbidden, mode_count)
   topology = Topology { mode_count, forbidden: Set.of(forbidden) }
   fitting.fit(Dataset(family, sequences), topology, rng.next(), options)
+}
+
+// Fits a model for each of these numbers of modes. It fails only if none of them can be fitted.
+// It draws one number from `rng`, so each fit is the one that `fit` would have given.
+pub fn compare<Observation: Owned + Copy, Parameters: Owned + Copy>(
+  family: Family<Observation, Parameters>,
+  sequences: [Sequence<Observation>],
+  mode_counts: [Int],
+  edit rng: random.Rng,
+  forbidden: [Transition] = [],
+  options: Options = Options {},
+) -> Comparison<Parameters> fails Problem {
+  require not mode_counts.is_empty(), mode_counts.all(count => count >= 1)
+
+  claim if succeeds {
+    every each in result.fits {
+      never_takes(each.model.chain.transitions, forbidden)
+        and keeps_all_labels(each.probabilities, sequences)
+    }
+  }
+
+  var counts = mode_counts.sorted()
+  counts.dedup()
+  check_forbidden(forbidden, counts[counts.size - 1])
+
+  dataset = Dataset(family, sequences)
+  seed = rng.next()
+  var fits = List<Fit<Parameters>>(), unfitted = List<Unfitted>()
+  for mode_count in counts {
+    invariant every each in fits {
+      never_takes(each.model.chain.transitions, forbidden)
+        and keeps_all_labels(each.probabilities, sequences)
+    }
+
+    topology = Topology { mode_count, forbidden: Set.of(forbidden) }
+    found = fitting.fit(dataset, topology, seed, options) catch why {
+      unfitted.push(Unfitted { mode_count, problem: why })
+      continue
+    }
+
+    fits.push(found)
+  }
+
+  // The largest count's problem says the most, since the others may just lack a label's mode.
+  if fits.is_empty() { fail unfitted[unfitted.size - 1].problem }
+  Comparison { fits, unfitted }
 }
 
 // Returns the mode with the highest of one step's probabilities. A tie goes to the lower number.

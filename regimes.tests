@@ -70,3 +70,47 @@ test "requests that can't be met are refused" {
   expect fit(normal(), labeled, 1, edit rng) fails :label_without_mode(_)
   expect fit(normal(), labeled, 2, edit rng, transitions([(0, 1)])) fails :impossible(_)
 }
+
+test "the true number of modes is recommended" {
+  var rng = random.new(1)
+  modes = each(1, 2, 3)
+  means = List.filled_by(modes, mode => 5.0 * F64(mode))
+  chances =
+    List.filled_by(modes, from => List.filled_by(modes, to => if from == to { 9.0 } else { 1.0 }))
+  sequences = List.filled_by(3, _ => simulated(edit rng, means, chances, 80))
+  found = compare(normal(), sequences, [1, 2, 3, 4], edit rng, options: Options { starts: 5 })
+  expect found.recommended()?.model.modes.size == modes
+}
+
+test "counts are sorted and fitted once each, just as they would be alone" {
+  var rng = random.new(1), first = random.new(2), second = random.new(2)
+  sequences = two_regimes(edit rng, 2, 30)
+  found = compare(normal(), sequences, [2, 1, 2], edit first)
+  expect found.fits.map(one => one.model.modes.size) == [1, 2]
+  expect found.fits[1] == fit(normal(), sequences, 2, edit second)
+}
+
+test "a fit with an unused mode isn't recommended, even if it scores best" {
+  var rng = random.new(1)
+  var spiked = simulated(edit rng, [0.0], [[1.0]], 30)
+  spiked.observations[10] = 1000.0
+  strict = Options { min_steps: 16 }
+  expect compare(normal(), [spiked], [2], edit rng, options: strict).recommended() is none
+  expect compare(normal(), [spiked], [1, 2], edit rng).recommended()?.model.modes.size == 2
+  found = compare(normal(), [spiked], [1, 2], edit rng, options: strict)
+  expect found.fits[1].rating.penalized_likelihood > found.fits[0].rating.penalized_likelihood
+  expect found.recommended()?.model.modes.size == 1
+}
+
+test "a comparison shows each fit, and why a count has none" {
+  var rng = random.new(1)
+  sequences = [sequence([0.0, 9.0], [(0, 0), (1, 1)])]
+  found = compare(normal(), sequences, [1, 2, 3], edit rng, transitions([(0, 2)]))
+  expect "{found}" == """
+    modes  parameters  log-likelihood  penalized  notes
+        2           7             4.2        1.7  recommended
+        3          13             4.2       -0.4  has an unused mode
+    No fit with 1 mode: there are too few modes for the label on step 1 of sequence 0
+    """
+  expect compare(normal(), sequences, [1, 2], edit rng, transitions([(0, 1)])) fails :impossible(_)
+}
