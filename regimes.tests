@@ -1,4 +1,4 @@
-import ./core/samples { Normal, normal, sequence, simulated, transitions }
+import ./core/samples { Normal, normal, only_onward, sequence, simulated, transitions }
 
 fn two_regimes(edit rng: random.Rng, count: Size, steps: Size) -> List<Sequence<F64>> {
   List.filled_by(count, _ => simulated(edit rng, [0.0, 4.0], [[0.95, 0.05], [0.2, 0.8]], steps))
@@ -113,4 +113,19 @@ test "a comparison shows each fit, and why a count has none" {
     No fit with 1 mode: there are too few modes for the label on step 1 of sequence 0
     """
   expect compare(normal(), sequences, [1, 2], edit rng, transitions([(0, 1)])) fails :impossible(_)
+}
+
+test "six stages that only run one way are found in order, with no labels" {
+  var rng = random.new(each(1, 2))
+  means = [0.0, 8.0, 4.0, 20.0, 12.0, 16.0]
+  chances = List.filled_by(6, from => {
+    List.filled_by(6, to => if to == from { 0.8 } else if to == from + 1 { 0.2 } else { 0.0 })
+  })
+
+  sequences = List.filled_by(10, _ => simulated(edit rng, means, chances, 30))
+  found = fit(normal(), sequences, 6, edit rng, only_onward(6))
+  for mode, mean in means { expect found.model.modes[mode].mean.is_near(mean, 1.0) }
+  for move in only_onward(6) {
+    expect found.model.chain.transitions[move.from][move.to] == 0.0
+  }
 }

@@ -7,11 +7,16 @@
 import random
 import ./chain { Chain, Counts, Mode, Topology }
 import ./model { Model }
+import ./numbering
 import ./problem { Problem }
-import ./training { Dataset }
+import ./training { Dataset, Stopping, train, weights_of }
 
 // Short runs suit modes that switch often, and long ones suit modes that overlap.
 const run_lengths = [1, 2, 4, 8, 16, 32]
+
+// The rest are left as they are, since some modes can only be told apart by what's forbidden.
+const share_renumbered = 0.7
+const warm_up = Stopping { tolerance: 1e-4, max_iterations: 30 }
 
 pub fn guess<Observation: Owned, Parameters: Owned + Copy>(
   dataset: Dataset<Observation, Parameters>,
@@ -22,8 +27,35 @@ pub fn guess<Observation: Owned, Parameters: Owned + Copy>(
 
   claim if succeeds { identical(result.chain.topology, topology) }
 
-  modes = guess_modes(dataset, topology.mode_count, edit rng)
+  var modes = guess_modes(dataset, topology.mode_count, edit rng)
+  if not topology.forbidden.is_empty() and rng.chance(share_renumbered) {
+    modes = renumbered(dataset, topology, modes, edit rng)
+  }
+
   Model { chain: guess_chain(topology, edit rng), modes }
+}
+
+// Forbidden transitions make the modes' order matter. A random order is seldom right, and training
+// can't change it. So this trains briefly with nothing forbidden, and puts what it finds in order.
+fn renumbered<Observation: Owned, Parameters: Owned>(
+  dataset: Dataset<Observation, Parameters>,
+  topology: Topology,
+  take modes: List<Parameters>,
+  edit rng: random.Rng,
+) -> List<Parameters> fails Problem {
+  mode_count = topology.mode_count
+  free = train(dataset, Model { chain: Chain.even(Topology { mode_count }), modes }, warm_up)
+  estimate = free.model.estimate(dataset.family, dataset.sequences)
+
+  labeled = labeled_steps(dataset, mode_count)
+  unlabeled =
+    List.filled_by(mode_count, mode => Mode(mode)).filter(mode => labeled[mode].is_empty())
+  regimes = numbering.arrange(topology, estimate.counts.transitions, unlabeled, edit rng)
+
+  // What's forbidden may force a mode onto steps that it had ruled out, so each gets some weight.
+  List.filled_by(mode_count, mode => {
+    dataset.refit(mode, weights_of(estimate, regimes[mode]).map(weight => max(weight, 1e-8)))
+  })
 }
 
 // Every allowed transition gets some chance, since training can never raise one from 0.
@@ -83,7 +115,7 @@ fn pick_run(shortfalls: [F64], length: Int, edit rng: random.Rng) -> List<Int> {
 }
 
 // Lists the steps that are labeled with each mode, as positions in `dataset.observations`.
-pub fn labeled_steps<Observation: Owned, Parameters: Owned>(
+fn labeled_steps<Observation: Owned, Parameters: Owned>(
   dataset: Dataset<Observation, Parameters>,
   mode_count: Size,
 ) -> List<List<Int>> {

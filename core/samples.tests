@@ -50,3 +50,13 @@ pub fn simulated(
 
   Sequence { observations }
 }
+
+// Forbids all but staying in a mode and moving on to the next.
+pub fn only_onward(mode_count: Size) -> List<Transition> {
+  List
+    .filled_by(mode_count * mode_count, at => Transition {
+      from: at / mode_count,
+      to: at % mode_count,
+    })
+    .filter(move => not (0 <= move.to - move.from <= 1))
+}
