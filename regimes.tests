@@ -129,3 +129,9 @@ test "six stages that only run one way are found in order, with no labels" {
     expect found.model.chain.transitions[move.from][move.to] == 0.0
   }
 }
+
+test "a mode that only ever ends a sequence has no typical stay" {
+  var rng = random.new(1)
+  sequences = [sequence([0.0, 1.0, 9.0], [(0, 0), (1, 0), (2, 1)])]
+  expect fit(normal(), sequences, 2, edit rng).typical_stays() == [2.0, none]
+}

@@ -36,7 +36,10 @@ pub data Fit<Parameters: Owned> {
 
 // Lists the mean number of steps that a stay lasts in each mode, or none for one that's never left.
 pub fn Fit.typical_stays(self) -> List<F64?> {
-  List.filled_by(@model.modes.size, mode => @model.chain.typical_stay(mode))
+  List.filled_by(@model.modes.size, mode => {
+    // If no step ever follows this mode, its chances are only placeholders.
+    if @counts.transitions[mode].sum() == 0.0 { none } else { @model.chain.typical_stay(mode) }
+  })
 }
 
 data Start<Parameters: Owned> { trained: Trained<Parameters>, rating: Rating }
