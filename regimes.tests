@@ -48,7 +48,10 @@ test "the same random numbers give the same fit, and others give other starts" {
 test "a start whose mode collapses is set aside, and the fit fails only if they all do" {
   var rng = random.new(1)
   fragile = normal(min_deviation: 0.0)
-  found = fit(fragile, [sequence([0.0, 0.0, 0.0, 1.0, 2.0, 1.5, 9.0, 8.0, 7.0, 8.5])], 2, edit rng)
+
+  // Two modes have to share three groups, and a mode that gets only the zeros has no spread.
+  groups = sequence([0.0, 0.0, 0.0, 0.0, 9.0, 11.0, 8.0, 12.0, 19.0, 21.0, 20.5, 19.5])
+  found = fit(fragile, [groups], 2, edit rng)
   expect not found.failed_starts.is_empty()
   expect found.starts.size + found.failed_starts.size == 20
   expect fit(fragile, [sequence([1.0, 1.0])], 2, edit rng) fails :bad_score(_)
@@ -134,4 +137,15 @@ test "a mode that only ever ends a sequence has no typical stay" {
   var rng = random.new(1)
   sequences = [sequence([0.0, 1.0, 9.0], [(0, 0), (1, 0), (2, 1)])]
   expect fit(normal(), sequences, 2, edit rng).typical_stays() == [2.0, none]
+}
+
+test "eight modes are all found" {
+  var rng = random.new(1)
+  means = List.filled_by(8, mode => 6.0 * F64(mode))
+  chances = List.filled_by(8, from => List.filled_by(8, to => if from == to { 30.0 } else { 1.0 }))
+  options = Options { stopping: Stopping { max_iterations: 20 } }
+  found = fit(normal(), [simulated(edit rng, means, chances, 400)], 8, edit rng, options: options)
+  for at, mode in found.model.modes.sorted_by(one => one.mean) {
+    expect mode.mean.is_near(means[at], 1.0)
+  }
 }

@@ -14,8 +14,12 @@ import ./training { Dataset, Stopping, train, weights_of }
 // Short runs suit modes that switch often, and long ones suit modes that overlap.
 const run_lengths = [1, 2, 4, 8, 16, 32]
 
+// In half of the guesses, each mode takes whichever of this many runs explains the most. That helps
+// when there are many modes, and hurts when they overlap.
+const most_runs_tried = 6
+
 // The rest are left as they are, since some modes can only be told apart by what's forbidden.
-const share_renumbered = 0.7
+const share_renumbered = 0.5
 const warm_up = Stopping { tolerance: 1e-4, max_iterations: 30 }
 
 pub fn guess<Observation: Owned, Parameters: Owned + Copy>(
@@ -76,6 +80,7 @@ fn guess_modes<Observation: Owned, Parameters: Owned + Copy>(
 ) -> List<Parameters> fails Problem {
   size = dataset.observations.size
   run_length = run_lengths[rng.below(run_lengths.size)]
+  runs_tried = if rng.chance(0.5) { most_runs_tried } else { 1 }
   background = 10.0.pow(-1.0 - 7.0 * rng.float().powi(2))
 
   labeled = labeled_steps(dataset, mode_count)
@@ -88,23 +93,34 @@ fn guess_modes<Observation: Owned, Parameters: Owned + Copy>(
   pooled_scores = dataset.observations.map(observation => dataset.family.score(pooled, observation))
   var shortfalls = List.filled(size, F64.infinity()), modes = List.filled(mode_count, pooled)
   for mode in order {
-    steps = if labeled[mode].is_empty() {
-      pick_run(shortfalls, run_length, edit rng)
+    choices: List<List<Int>> = if labeled[mode].is_empty() {
+      List.filled_by(runs_tried, _ => pick_run(shortfalls, run_length, edit rng))
     } else {
-      copy labeled[mode]
+      [labeled[mode]]
     }
 
-    // The other steps get a little weight, so that the mode doesn't rule their observations out.
-    var weights = List.filled(size, background * F64(steps.size) / F64(size))
-    for step in steps { weights[step] = 1.0 }
-    modes[mode] = dataset.refit(mode, weights)
-    for step, observation in dataset.observations {
-      shortfall = pooled_scores[step] - dataset.family.score(modes[mode], observation)
-      shortfalls[step] = min(shortfalls[step], shortfall)
-    }
+    candidates = choices.map(steps => dataset.refit(mode, focused_on(steps, size, background)))
+    remaining = candidates.map(candidate => {
+      List.filled_by(size, step => {
+        score = dataset.family.score(candidate, dataset.observations[step])
+        min(shortfalls[step], pooled_scores[step] - score)
+      })
+    })
+
+    best = remaining.find_min_by(each => each.sum()) else panic("there's always a candidate")
+    modes[mode] = candidates[best]
+    shortfalls = remaining[best]
   }
 
   modes
+}
+
+// Gives these steps a weight of 1. The others get a little, so that the mode doesn't rule their
+// observations out. Together they have up to `background` times as much.
+fn focused_on(steps: [Int], size: Size, background: F64) -> List<F64> {
+  var weights = List.filled(size, background * F64(steps.size) / F64(size))
+  for step in steps { weights[step] = 1.0 }
+  weights
 }
 
 // Any step is as good as another if no mode has been placed yet, or none falls short.
