@@ -149,3 +149,10 @@ test "eight modes are all found" {
     expect mode.mean.is_near(means[at], 1.0)
   }
 }
+
+test "a forbidden transition doesn't affect a count that lacks one of its modes" {
+  var rng = random.new(1), first = random.new(2), second = random.new(2)
+  sequences = two_regimes(edit rng, 2, 20)
+  found = compare(normal(), sequences, [2, 3], edit first, transitions([(0, 2)]))
+  expect found.fits[0].starts == fit(normal(), sequences, 2, edit second).starts
+}

@@ -32,7 +32,8 @@ pub fn guess<Observation: Owned, Parameters: Owned + Copy>(
   claim if succeeds { identical(result.chain.topology, topology) }
 
   var modes = guess_modes(dataset, topology.mode_count, edit rng)
-  if not topology.forbidden.is_empty() and rng.chance(share_renumbered) {
+  is_restricted = topology.forbidden.any(each => max(each.from, each.to) < topology.mode_count)
+  if is_restricted and rng.chance(share_renumbered) {
     modes = renumbered(dataset, topology, modes, edit rng)
   }
 
