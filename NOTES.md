@@ -19,3 +19,20 @@
    or unlikely my sequences are.
 6. If my refit function finds the best parameters for its weights, no iteration makes the fit worse.
 7. The same data and random numbers give me the same answer.
+
+## Other rules
+- An empty sequence is accepted, and counts for nothing. A fit needs at least one step in all.
+- Staying in a mode can be forbidden too, but a count that leaves a mode with no successor gets no fit.
+- A forbidden transition whose mode is beyond even the largest count is refused.
+- The likelihood is that of the observations and the labels together.
+- The penalty counts each mode's parameters, the starting chances and the allowed transitions, less
+  one for each set of chances that has to add up to 1.
+- A tie for the recommendation goes to fewer modes.
+- Among one count's starts, one that uses every mode beats one that doesn't, whatever their
+  likelihoods. If none does, the likeliest is returned, and isn't recommended.
+- A start is set aside if `refit` returns none, a score is NaN or positive infinity, or the likelihood
+  is 0 or overflows. If all are, the fit fails with the first one's problem.
+- `compare` fails, with the largest count's problem, if no count could be fitted.
+- A fit that ran out of iterations is marked, and can still be recommended.
+- A mode that loses all of its weight keeps its last parameters.
+- If no step ever follows a mode, its allowed transitions get equal chances, and it has no typical stay.
