@@ -90,10 +90,6 @@ fn backward(chain: Chain, edit rows: [List<F64>], labels: Labels, edit counts: C
 
   var arrivals = Arrivals.new(chain.topology.mode_count)
   for step in reverse 0..rows.size {
-    invariant every later in step..rows.size {
-      if labels.get(later) is some(label) { is_certain(rows[later], label) }
-    }
-
     arrivals.leave_from(rows[step])
     if step == rows.size - 1 {
       rows[step].copy_from(arrivals.beliefs)

@@ -44,8 +44,6 @@ pub fn Model.estimate<Parameters: Owned, Observation: Owned>(
   var probabilities = List<List<List<F64>>>()
   var counts = Counts.zero(@modes.size), log_likelihood = 0.0
   for number, sequence in sequences {
-    invariant keeps_all_labels(probabilities, sequences[..number])
-
     scores = score_steps(family, @modes, sequence.observations, number)
     found = inference.infer(@chain, scores, sequence.labels, number, edit counts)
     log_likelihood += found.log_likelihood

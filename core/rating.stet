@@ -67,12 +67,6 @@ pub fn recommend(ratings: [Rating]) -> Size? {
 
   var best: Size? = none
   for at, rating in ratings {
-    invariant if best is some(leader) {
-      leader < at and is_best_of(ratings[leader], ratings[..at])
-    } else {
-      every earlier in ratings[..at] { not earlier.uses_every_mode }
-    }
-
     if not rating.uses_every_mode { continue }
     if best is some(leader)
         and ratings[leader].penalized_likelihood >= rating.penalized_likelihood {

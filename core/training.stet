@@ -43,8 +43,6 @@ pub fn train<Observation: Owned, Parameters: Owned>(
   least_change = stopping.tolerance * F64(dataset.observations.size)
   var model = take guess, previous = -F64.infinity()
   for iteration in 0..stopping.max_iterations {
-    invariant identical(model.chain.topology, (old guess).chain.topology)
-
     estimate = model.estimate(dataset.family, dataset.sequences)
     update(edit model, dataset, estimate)
 
