@@ -100,6 +100,7 @@ transition. Sequences, steps and modes are numbered from 0.
 - In every model that `fit` or `compare` returns, a forbidden transition's chance is exactly 0.
 - Their fits, and `estimate`, have probabilities for every step. A labeled step's are exactly 1 for
   its label and 0 for the other modes.
+- A comparison has at least one fit, and a fit or a problem for each count that you asked for.
 - `recommended()` has the best penalized likelihood among the fits that are rated as using every
   mode, and is none only if there's no such fit. If any of a fit's starts is rated that way, the
   fit's rating is the best of those. That the ratings are right is only tested.
@@ -111,7 +112,7 @@ demo use.
 - The probabilities, likelihoods and expected transitions match those from weighing every path of
   each sequence alone, so no transition is counted between sequences. That includes chances that
   are too small for a float.
-- A request whose labels and forbidden transitions can be met is fitted, and any other is refused.
+- Small requests are fitted if their labels and forbidden transitions can be met, and refused if not.
 - With an exact `refit`, no iteration lowers the likelihood.
 - Known models, their stays and their numbers of modes are recovered from simulated data.
 - The same data and random numbers give the same answer.

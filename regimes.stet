@@ -75,6 +75,12 @@ pub fn compare<Observation: Owned + Copy, Parameters: Owned + Copy>(
     }
   }
 
+  // No count is dropped silently.
+  claim if succeeds { not result.fits.is_empty() }
+  claim if succeeds {
+    every count in mode_counts { is_reported(count, result.fits, result.unfitted) }
+  }
+
   var counts = mode_counts.sorted()
   counts.dedup()
   check_forbidden(forbidden, counts[counts.size - 1])
@@ -82,7 +88,8 @@ pub fn compare<Observation: Owned + Copy, Parameters: Owned + Copy>(
   dataset = Dataset(family, sequences)
   seed = rng.next()
   var fits = List<Fit<Parameters>>(), unfitted = List<Unfitted>()
-  for mode_count in counts {
+  for at, mode_count in counts {
+    invariant every count in counts[..at] { is_reported(count, fits, unfitted) }
     invariant every each in fits {
       never_takes(each.model.chain.transitions, forbidden)
         and keeps_all_labels(each.probabilities, sequences)
@@ -114,6 +121,14 @@ pub spec fn never_takes(chances: [List<F64>], forbidden: [Transition]) -> Bool {
   every each in forbidden {
     if each.from < chances.size and each.to < chances.size { chances[each.from][each.to] == 0.0 }
   }
+}
+
+pub spec fn is_reported<Parameters: Owned>(
+  count: Int,
+  fits: [Fit<Parameters>],
+  unfitted: [Unfitted],
+) -> Bool {
+  fits.any(each => each.model.modes.size == count) or unfitted.any(each => each.mode_count == count)
 }
 
 // A mode that doesn't exist is likely a slip, such as counting from 1, and the transition that was
