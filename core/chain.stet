@@ -42,6 +42,12 @@ pub fn Counts.zero(mode_count: Size) -> Counts {
   Counts { initial: zeros, transitions: List.filled(mode_count, zeros) }
 }
 
+// Adds up the expected transitions from this mode to all the others.
+internal fn Counts.departures(self, mode: Mode) -> F64 {
+  row = @transitions[mode]
+  row[..mode].sum() + row[mode + 1..].sum()
+}
+
 pub type Chain {
   pub readonly topology: Topology,
   // `initial[mode]` is the chance that a sequence starts in that mode.

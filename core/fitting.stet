@@ -36,6 +36,14 @@ pub data Fit<Parameters: Owned> {
 
 // Lists the mean number of steps that a stay lasts in each mode, or none for one that's never left.
 pub fn Fit.typical_stays(self) -> List<F64?> {
+  claim result.size == @model.modes.size
+  claim every mode, stay in result { (stay is none) == (@counts.departures(mode) < 0.5) }
+  claim every mode, stay in result {
+    if stay is some(steps) and @model.chain.typical_stay(mode) is some(from_chances) {
+      identical(steps, from_chances)
+    }
+  }
+
   List.filled_by(@model.modes.size, mode => {
     // If no step ever follows this mode, its chances are only placeholders.
     if @counts.transitions[mode].sum() == 0.0 { none } else { @model.chain.typical_stay(mode) }

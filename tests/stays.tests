@@ -2,7 +2,8 @@
 
 import math
 import random
-import regimes { Family, Fit, Sequence, Transition }
+import regimes { Family, Fit, Options, Sequence, Stopping, Transition }
+import /core/all_paths
 
 fn score(rate: F64, faults: Int) -> F64 {
   F64(faults) * rate.ln() - rate - F64(faults + 1).ln_gamma()
@@ -79,4 +80,89 @@ test "a departure that's spread over three modes still ends a stay" {
   stays = fit.typical_stays()
   expect stays[0] is some(days) and days.is_near(1.0, 0.01)
   expect stays[1..] == [none, none, none]
+}
+
+type SmallMode = Int where 0 <= it <= 2
+data Day { faults: Int where 0 <= it <= 30, label: SmallMode? }
+
+fn log_of(days: [Day]) -> Sequence<Int> {
+  var sequence = log(days.map(day => Int(day.faults)))
+  for at, day in days {
+    if day.label is some(label) { sequence.labels[at] = label }
+  }
+
+  sequence
+}
+
+// Finds each mode's expected departures by weighing every path, without the fit's own counts.
+fn weigh_departures(model: regimes.Model<F64>, logs: [Sequence<Int>]) -> List<F64> {
+  var departures = List.filled(model.modes.size, 0.0)
+  for one in logs {
+    scores = one.observations.map(faults => model.modes.map(rate => score(rate, faults)))
+    exact = all_paths.weigh(model.chain.initial, model.chain.transitions, scores, one.labels)
+      else panic("the fitted model rules out its own data")
+
+    for from, row in exact.transitions {
+      for to, count in row {
+        if to != from { departures[from] += count }
+      }
+    }
+  }
+
+  departures
+}
+
+test "a mode has its model's typical stay just when half a departure is expected" (
+  runs: [[Day]],
+  pairs: [(SmallMode, SmallMode)],
+  seed: u32,
+  max_iterations: u8,
+) {
+  var rng = random.new(seed)
+  logs = runs.first_items(3).map(run => log_of(run.first_items(5)))
+  forbidden = pairs.first_items(3).map(((from, to)) => Transition { from, to })
+  options = Options { starts: 2, stopping: Stopping { max_iterations } }
+
+  // odd_requests.tests checks which requests are refused.
+  found = regimes.compare(poisson(), logs, [1, 2, 3], edit rng, forbidden, options) catch _ {
+    return
+  }
+
+  for fit in found.fits {
+    stays = fit.typical_stays()
+    for mode, departures in weigh_departures(fit.model, logs) {
+      // The two ways of counting round differently, so a tie has a test of its own.
+      if departures.is_near(0.5, 1e-9) { continue }
+      expect (stays[mode] is none) == (departures < 0.5)
+      if stays[mode] is some(days) { expect fit.model.chain.typical_stay(mode) == days }
+    }
+  }
+}
+
+test "exactly half a departure is enough, and any less isn't" {
+  var rng = random.new(1)
+
+  // Both modes get the lowest rate and have to alternate, so each is as likely to come first.
+  forbidden = [Transition { from: 0, to: 0 }, Transition { from: 1, to: 1 }]
+  var fit = regimes.fit(poisson(), [log([0, 0])], 2, edit rng, forbidden)
+  expect fit.counts.transitions == [[0.0, 0.5], [0.5, 0.0]]
+  expect fit.typical_stays() == [1.0, 1.0]
+
+  fit.counts.transitions[1][0] -= F64.epsilon()
+  expect fit.typical_stays() == [1.0, none]
+}
+
+test "departures add up over the logs" {
+  var rng = random.new(1)
+
+  // Three like modes take turns, so each log has a third of a departure from each.
+  forbidden = [0, 1, 2].flat_map(from => [
+    Transition { from, to: from },
+    Transition { from, to: (from + 2) % 3 },
+  ])
+  quiet = log([0, 0])
+  expect regimes.fit(poisson(), [quiet], 3, edit rng, forbidden).typical_stays()
+    == [none, none, none]
+  expect regimes.fit(poisson(), [quiet, quiet], 3, edit rng, forbidden).typical_stays()
+    == [1.0, 1.0, 1.0]
 }
