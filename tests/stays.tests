@@ -166,3 +166,17 @@ test "departures add up over the logs" {
   expect regimes.fit(poisson(), [quiet, quiet], 3, edit rng, forbidden).typical_stays()
     == [1.0, 1.0, 1.0]
 }
+
+test "a stay that ends, but is too long for a float, is infinite" {
+  var rng = random.new(5)
+  var sudden = log(List.filled(10, 2) + [1050])
+  for day in 0..10 { sudden.labels[day] = 0 }
+
+  // The guess all but rules the breakdown out, and training stops before its chance can recover.
+  logs = [sudden, log([1, 1050, 1050], [(0, 1)])]
+  options = Options { starts: 1, stopping: Stopping { max_iterations: 1 } }
+  fit = regimes.fit(poisson(), logs, 2, edit rng, [Transition { from: 1, to: 0 }], options)
+  expect fit.counts.transitions[0][1].is_near(1.0, 1e-9)
+  expect fit.model.chain.typical_stay(0) is none
+  expect fit.typical_stays() == [F64.infinity(), none]
+}
