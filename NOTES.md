@@ -1,6 +1,9 @@
 # Notes
 
 ## Open questions about the spec
+- **What's the typical stay of a mode that's left, if it's too long for a float?** Here, infinity,
+  since none would break rule 8. It takes a chance of leaving under 1e-308, which a fit can have if
+  its training is cut short.
 - **When is a mode "actually used"?** Here, when it's the likeliest mode of at least one step, with
   a tie going to the lower number. `Options.min_steps` can ask for more steps. A mode that has some
   probability everywhere, but never the most, isn't used.
@@ -19,6 +22,8 @@
    or unlikely my sequences are.
 6. If my refit function finds the best parameters for its weights, no iteration makes the fit worse.
 7. The same data and random numbers give me the same answer.
+8. A fit gives me a typical stay for a mode exactly when it expects at least half a departure from
+   it in my sequences.
 
 ## Other rules
 - An empty sequence is accepted, and counts for nothing. A fit needs at least one step in all.
@@ -35,4 +40,4 @@
 - `compare` fails, with the largest count's problem, if no count could be fitted.
 - A fit that ran out of iterations is marked, and can still be recommended.
 - A mode that loses all of its weight keeps its last parameters.
-- If no step ever follows a mode, its allowed transitions get equal chances, and it has no typical stay.
+- If no step ever follows a mode, its allowed transitions get equal chances.

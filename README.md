@@ -72,7 +72,7 @@ transition. Sequences, steps and modes are numbered from 0.
 | `model.modes[mode]` | Your parameters for the mode. |
 | `model.chain.initial[mode]`, `model.chain.transitions[from][to]` | The chances of starting and of switching. `counts` has the evidence behind them. |
 | `probabilities[sequence][step][mode]` | The chance of the mode at that step, given the whole sequence. |
-| `typical_stays()[mode]` | The mean length of a stay, in steps, or none if the mode is never left. |
+| `typical_stays()[mode]` | The mean length of a stay, in steps, or none if the data shows no stay ending (see below). |
 | `rating` | The log-likelihood with and without the size penalty, and whether every mode is used. |
 | `is_converged`, `iterations`, `starts`, `failed_starts` | How the search went. |
 
@@ -82,6 +82,18 @@ transition. Sequences, steps and modes are numbered from 0.
 | `stopping` | `Stopping { tolerance: 1e-6, max_iterations: 500 }` | Training ends when the log-likelihood per step changes by no more than the tolerance. |
 | `criterion` | `:bic` | The size penalty. `:aic` usually favors more modes. |
 | `min_steps` | 1 | A mode counts as used if it's the likeliest one at this many steps. |
+
+## Typical stays
+A mode's departures are its expected transitions to all the other modes, added over all your
+sequences, under the returned model. If they come to less than one half, the fit has no typical stay
+for that mode. Otherwise the stay is 1 over the chance of leaving, however long, and is infinity if
+that's too large for a float. This goes for each fit in a comparison too.
+
+None means that the data shows no stay ending, not that none ever can. A breakdown that's only seen
+on the last day of each log has none.
+
+`fit.model.chain.typical_stay(mode)` goes by the model's chances alone, so it can give a number that
+no data supports.
 
 ## Good to know
 - **Baum-Welch finds a local best.** If few of `fit.starts` are near `fit.rating`, raise `starts`.
@@ -104,6 +116,8 @@ transition. Sequences, steps and modes are numbered from 0.
 - `recommended()` has the best penalized likelihood among the fits that are rated as using every
   mode, and is none only if there's no such fit. If any of a fit's starts is rated that way, the
   fit's rating is the best of those. That the ratings are right is only tested.
+- `typical_stays()` has none for a mode exactly when the departures in the fit's `counts` come to
+  less than one half. Counting and adding up those departures, and a stay's length, are only tested.
 
 The proofs are about the calls that return, and are checked for the types that the package and its
 demo use.
@@ -112,6 +126,8 @@ demo use.
 - The probabilities, likelihoods and expected transitions match those from weighing every path of
   each sequence alone, so no transition is counted between sequences. That includes chances that
   are too small for a float.
+- The modes that have a typical stay are those with half a departure or more, as found by weighing
+  every path.
 - Small requests are fitted if their labels and forbidden transitions can be met, and refused if not.
 - With an exact `refit`, no iteration lowers the likelihood.
 - Known models, their stays and their numbers of modes are recovered from simulated data.

@@ -34,7 +34,8 @@ pub data Fit<Parameters: Owned> {
   failed_starts: List<Problem>,
 }
 
-// Lists the mean number of steps that a stay lasts in each mode, or none for one that's never left.
+// Lists the mean number of steps that a stay lasts in each mode. It's none if the data shows no
+// stay ending, which is when less than half a departure from the mode is expected.
 pub fn Fit.typical_stays(self) -> List<F64?> {
   claim result.size == @model.modes.size
   claim every mode, stay in result { (stay is none) == (@counts.departures(mode) < 0.5) }
@@ -45,8 +46,10 @@ pub fn Fit.typical_stays(self) -> List<F64?> {
   }
 
   List.filled_by(@model.modes.size, mode => {
-    // If no step ever follows this mode, its chances are only placeholders.
-    if @counts.transitions[mode].sum() == 0.0 { none } else { @model.chain.typical_stay(mode) }
+    if @counts.departures(mode) < 0.5 { return none }
+
+    // This mode is left, so the chain lacks a stay only if it's too long for a float.
+    @model.chain.typical_stay(mode) else F64.infinity()
   })
 }
 
