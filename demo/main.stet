@@ -59,7 +59,12 @@ fn main() {
 fn print_modes(fit: Fit<Behavior>) {
   stays = fit.typical_stays()
   for number, mode in fit.model.modes {
-    stay = if stays[number] is some(minutes) { "{minutes.to_fixed(1)} minutes" } else { "for good" }
+    stay = if stays[number] is some(minutes) {
+      "{minutes.to_fixed(1)} minutes"
+    } else {
+      "for an unknown time"
+    }
+
     chances = fit.model.chain.transitions[number].map(chance => chance.to_fixed(3)).join(" ")
     Console.print(
       "Mode {number}: {mode.kilowatts.to_fixed(1)} kW, {mode.knock_rate.to_fixed(1)} knocks"
