@@ -4,13 +4,6 @@
 - **What's the typical stay of a mode that's left, if it's too long for a float?** Here, infinity,
   since none would break rule 8. It takes a chance of leaving under 1e-308, which a fit can have if
   its training is cut short.
-- **When is a mode "actually used"?** Here, when it's the likeliest mode of at least one step, with
-  a tie going to the lower number. `Options.min_steps` can ask for more steps. A mode that has some
-  probability everywhere, but never the most, isn't used.
-- **Which size penalty?** BIC, with the number of steps as the sample size. AIC is an option.
-- **What do labels and forbidden transitions mean when the number of modes varies?** They name modes
-  by number. A count that's too small for a label gets no fit, since the label would be lost. A
-  forbidden transition doesn't affect a count that lacks one of its modes.
 
 ## Rules that must always hold
 1. A transition that I forbid has a probability of exactly zero.
@@ -26,6 +19,13 @@
    it in my sequences.
 
 ## Other rules
+- A mode is used when it's the likeliest mode of at least one step, with a tie going to the lower
+  number. `Options.min_steps` can ask for more steps. A mode that has some probability everywhere,
+  but never the most, isn't used.
+- The size penalty is BIC, with the number of steps as the sample size. AIC is an option.
+- Labels and forbidden transitions name modes by number, whatever the number of modes. A count
+  that's too small for a label gets no fit, since the label would be lost. A forbidden transition
+  doesn't affect a count that lacks one of its modes.
 - An empty sequence is accepted, and counts for nothing. A fit needs at least one step in all.
 - Staying in a mode can be forbidden too, but a count that leaves a mode with no successor gets no fit.
 - A forbidden transition whose mode is beyond even the largest count is refused.
