@@ -40,4 +40,4 @@
 - `compare` fails, with the largest count's problem, if no count could be fitted.
 - A fit that ran out of iterations is marked, and can still be recommended.
 - A mode that loses all of its weight keeps its last parameters.
-- If no step ever follows a mode, its allowed transitions get equal chances.
+- If a mode's expected transitions are all exactly 0, the allowed ones get equal chances.
