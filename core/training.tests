@@ -47,6 +47,52 @@ test "training says whether it converged or ran out of iterations" {
   expect 2 < finished.iterations < 100 and finished.is_converged
 }
 
+test "training ends at the first change that's within the tolerance for each step" (seed: u32) {
+  var rng = random.new(seed)
+  sequences = List.filled_by(3, _ => simulated(edit rng, [0.0, 3.0], [[0.8, 0.2], [0.3, 0.7]], 10))
+  dataset = Dataset(normal(), sequences)
+  var models: List<Model<Normal>> = [model_with([1.0, 1.5])]
+  for at in 0..20 {
+    models.push(train(dataset, models[at], Stopping { max_iterations: 1 }).model)
+  }
+
+  // Each iteration measures the model that it starts from, so the second sees the first change.
+  totals = models.map(each => each.estimate(normal(), sequences).log_likelihood)
+  tolerance = 10.0.pow(-4.0 * rng.float())
+  needed = List
+      .filled_by(19, at => at + 2)
+      .first_where(count => (totals[count - 1] - totals[count - 2]).abs() / 30.0 <= tolerance)
+    else 21
+
+  for max_iterations in [0, needed - 1, min(needed, 20), 20] {
+    trained = train(dataset, models[0], Stopping { tolerance, max_iterations })
+    expect trained.is_converged == (needed <= max_iterations)
+    expect trained.iterations == min(needed, max_iterations)
+    expect trained.model == models[trained.iterations]
+  }
+}
+
+fn miss(_observations: [F64], _weights: [F64]) -> Normal? { Normal { mean: 5.0 } }
+
+test "a fall in the likelihood isn't convergence, and no change at all is" {
+  sequences = [sequence([-1.0, 1.0])]
+  dataset = Dataset(Family { ..normal(), refit: miss }, sequences)
+  tolerance = each(0.0, 1e-6)
+
+  // The guess is the best model, so the first refit makes it worse, and later ones change nothing.
+  fallen = train(dataset, model_with([0.0]), Stopping { tolerance, max_iterations: 2 })
+  expect not fallen.is_converged
+  settled = train(dataset, model_with([0.0]), Stopping { tolerance })
+  expect settled.is_converged and settled.iterations == 3
+}
+
+test "a mode with only a trace of weight is still refitted" {
+  sequences = [sequence([0.0, 0.0])]
+  once = Stopping { max_iterations: 1 }
+  expect train(Dataset(normal(), sequences), model_with([0.0, 7.0]), once).model.modes[1].mean
+    == 0.0
+}
+
 test "a mode with no weight keeps its parameters" {
   sequences = [sequence([0.0, 1.0, 2.0])]
   trained = train(Dataset(normal(), sequences), model_with([0.0, 1e6]), Stopping {})
@@ -59,4 +105,15 @@ test "training fails if the refit function declines" {
   sequences = [sequence([0.0])]
   dataset = Dataset(Family { ..normal(), refit: decline }, sequences)
   expect train(dataset, model_with([0.0]), Stopping {}) fails :refit_declined(0)
+}
+
+fn decline_high(observations: [F64], weights: [F64]) -> Normal? {
+  mode = try normal().refit(observations, weights)
+  if mode.mean < 5.0 { mode } else { none }
+}
+
+test "a declined refit names its mode" {
+  sequences = [sequence([0.0, 9.0])]
+  dataset = Dataset(Family { ..normal(), refit: decline_high }, sequences)
+  expect train(dataset, model_with([0.0, 9.0]), Stopping {}) fails :refit_declined(1)
 }
