@@ -48,6 +48,7 @@ pub fn fit<Observation: Owned + Copy, Parameters: Owned + Copy>(
   options: Options = Options {},
 ) -> Fit<Parameters> fails Problem {
   claim if succeeds { result.model.modes.size == mode_count }
+  claim if succeeds { has_modes_for(mode_count, forbidden) }
   claim if succeeds { never_takes(result.model.chain.transitions, forbidden) }
   claim if succeeds { keeps_all_labels(result.probabilities, sequences) }
 
@@ -67,6 +68,10 @@ pub fn compare<Observation: Owned + Copy, Parameters: Owned + Copy>(
   options: Options = Options {},
 ) -> Comparison<Parameters> fails Problem {
   require not mode_counts.is_empty(), mode_counts.all(count => count >= 1)
+
+  claim if succeeds {
+    any count in mode_counts { has_modes_for(count, forbidden) }
+  }
 
   claim if succeeds {
     every each in result.fits {
@@ -123,6 +128,10 @@ pub spec fn never_takes(chances: [List<F64>], forbidden: [Transition]) -> Bool {
   }
 }
 
+pub spec fn has_modes_for(mode_count: Int, forbidden: [Transition]) -> Bool {
+  every each in forbidden { each.from < mode_count and each.to < mode_count }
+}
+
 pub spec fn is_reported<Parameters: Owned>(
   count: Int,
   fits: [Fit<Parameters>],
@@ -134,6 +143,8 @@ pub spec fn is_reported<Parameters: Owned>(
 // A mode that doesn't exist is likely a slip, such as counting from 1, and the transition that was
 // meant would stay allowed.
 fn check_forbidden(forbidden: [Transition], mode_count: ModeCount) fails Problem {
+  claim succeeds == has_modes_for(mode_count, forbidden)
+
   for transition in forbidden {
     if max(transition.from, transition.to) >= mode_count {
       fail :transition_without_mode(transition)

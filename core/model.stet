@@ -89,6 +89,11 @@ fn score_steps<Observation, Parameters>(
   sequence: Size,
 ) -> List<List<F64>> {
   claim if succeeds { result.size == observations.size }
+  claim if succeeds {
+    every row in result {
+      every score in row { score < F64.infinity() }
+    }
+  }
 
   rows = observations.map(observation => modes.map(mode => family.score(mode, observation)))
   for step, row in rows {
