@@ -4,7 +4,7 @@ import parallel
 import random
 import ./chain { Counts, Topology }
 import ./guessing
-import ./model { Model, check_labels, keeps_all_labels }
+import ./model { Family, Model, Sequence, check_labels, keeps_all_labels }
 import ./problem { Problem }
 import ./rating { Criterion, Rating, is_best_of, rate, recommend }
 import ./training { Dataset, Stopping, Trained, train }
@@ -53,8 +53,30 @@ pub fn Fit.typical_stays(self) -> List<F64?> {
   })
 }
 
+// The probabilities, the counts and the likelihood are just what the fit's model gives.
+pub spec fn Fit.matches_model<Parameters: Owned, Observation: Owned>(
+  self,
+  family: Family<Observation, Parameters>,
+  sequences: [Sequence<Observation>],
+) -> Bool {
+  @model.estimate(family, sequences) returns estimate
+    and identical(@probabilities, estimate.probabilities)
+    and identical(@counts, estimate.counts)
+    and identical(@rating.log_likelihood, estimate.log_likelihood)
+}
+
 data Start<Parameters: Owned> { trained: Trained<Parameters>, rating: Rating }
 type Outcome<Parameters: Owned> = finished(Start<Parameters>) | failed(Problem)
+
+spec fn Start.is_rated<Parameters: Owned, Observation: Owned>(
+  self,
+  dataset: Dataset<Observation, Parameters>,
+) -> Bool {
+  opaque
+
+  @trained.model.estimate(dataset.family, dataset.sequences) returns estimate
+    and identical(@rating.log_likelihood, estimate.log_likelihood)
+}
 
 pub fn fit<Observation: Owned, Parameters: Owned + Copy>(
   dataset: Dataset<Observation, Parameters>,
@@ -64,6 +86,7 @@ pub fn fit<Observation: Owned, Parameters: Owned + Copy>(
 ) -> Fit<Parameters> fails Problem {
   claim if succeeds { identical(result.model.chain.topology, topology) }
   claim if succeeds { keeps_all_labels(result.probabilities, dataset.sequences) }
+  claim if succeeds { result.matches_model(dataset.family, dataset.sequences) }
   claim if succeeds and result.starts.any(start => start.uses_every_mode) {
     is_best_of(result.rating, result.starts)
   }
@@ -78,9 +101,14 @@ pub fn fit<Observation: Owned, Parameters: Owned + Copy>(
     Outcome.finished(run_start(dataset, topology, edit rng, options)) catch why { :failed(why) }
   })
 
+  prove every outcome in outcomes {
+    if outcome is :finished(start) { start.is_rated(dataset) }
+  }
+
   var starts = List<Start<Parameters>>(), failed_starts = List<Problem>()
   for outcome in outcomes {
     invariant every start in starts { identical(start.trained.model.chain.topology, topology) }
+    invariant every start in starts { start.is_rated(dataset) }
 
     match outcome {
       :finished(start) => starts.push(start)
@@ -115,6 +143,7 @@ fn run_start<Observation: Owned, Parameters: Owned + Copy>(
   options: Options,
 ) -> Start<Parameters> fails Problem {
   claim if succeeds { identical(result.trained.model.chain.topology, topology) }
+  claim if succeeds { result.is_rated(dataset) }
 
   trained = train(dataset, guessing.guess(dataset, topology, edit rng), options.stopping)
   estimate = trained.model.estimate(dataset.family, dataset.sequences)
