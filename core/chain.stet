@@ -15,6 +15,8 @@ pub fn Topology.allows(self, from: Mode, to: Mode) -> Bool {
 
 // Counts the modes that may follow this one, which can include itself.
 fn Topology.successor_count(self, from: Mode) -> Int {
+  claim result == @allowed_from(from)
+
   List.filled_by(@mode_count, to => @allows(from, to)).count(is_allowed => is_allowed)
 }
 
@@ -29,9 +31,26 @@ pub fn Topology.dead_end(self) -> Mode? {
 
 // Counts the chances that a fit is free to choose. The last of each row follows from the others.
 pub fn Topology.parameter_count(self) -> Int {
+  claim result == @free_chances()
+
   var count = @mode_count - 1
-  for mode in 0..@mode_count { count += @successor_count(mode) - 1 }
+  for mode in 0..@mode_count {
+    invariant count == @mode_count - 1 + range_list(0, mode).sum(from => @allowed_from(from)) - mode
+
+    count += @successor_count(mode) - 1
+  }
+
   count
+}
+
+// The starting chances and the allowed transitions, less one for each set that adds up to 1.
+pub spec fn Topology.free_chances(self) -> Int {
+  allowed = range_list(0, @mode_count).sum(from => @allowed_from(from))
+  @mode_count + allowed - (1 + @mode_count)
+}
+
+spec fn Topology.allowed_from(self, from: Mode) -> Int {
+  range_list(0, @mode_count).count(to => not @forbidden.has(Transition { from, to }))
 }
 
 // How often sequences are expected to have started in each mode, and to have made each transition.

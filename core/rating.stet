@@ -22,9 +22,11 @@ pub fn rate(
   criterion: Criterion,
   min_steps: Int,
 ) -> Rating {
-  claim result.uses_every_mode == every mode in 0..estimate.counts.initial.size {
-    steps_in(estimate.probabilities, mode) >= min_steps
-  }
+  claim identical(result.log_likelihood, estimate.log_likelihood)
+  claim result.parameter_count == parameter_count
+  claim result.is_penalized_by(criterion, estimate.probabilities)
+  claim result.uses_every_mode
+    == are_all_used(estimate.probabilities, estimate.counts.initial.size, min_steps)
 
   step_count = estimate.probabilities.sum(rows => rows.size)
   cost = match criterion {
@@ -43,7 +45,46 @@ pub fn rate(
   }
 }
 
+pub spec fn Rating.is_penalized_by(
+  self,
+  criterion: Criterion,
+  probabilities: [List<List<F64>>],
+) -> Bool {
+  step_count = probabilities.sum(rows => rows.size)
+  penalty = match criterion {
+    :bic => 0.5 * F64(step_count).ln() * F64(@parameter_count)
+    :aic => F64(@parameter_count)
+  }
+
+  identical(@penalized_likelihood, @log_likelihood - penalty)
+}
+
+// Each mode is the likeliest one at `min_steps` steps or more.
+pub spec fn are_all_used(
+  probabilities: [List<List<F64>>],
+  mode_count: Int,
+  min_steps: Int,
+) -> Bool {
+  every mode in 0..mode_count { steps_led_by(probabilities, mode) >= min_steps }
+}
+
+pub spec fn steps_led_by(probabilities: [List<List<F64>>], mode: Int) -> Int {
+  probabilities.sum(rows => rows.count(row => is_likeliest(row, mode)))
+}
+
+// The mode beats all the lower ones, and no higher one beats it.
+pub spec fn is_likeliest(row: [F64], mode: Int) -> Bool {
+  0 <= mode < row.size and every other, chance in row {
+    if other < mode { beats(row[mode], chance) } else { not beats(chance, row[mode]) }
+  }
+}
+
+// Any number beats NaN, so that every row has one likeliest mode.
+spec fn beats(a: F64, b: F64) -> Bool { a > b or (b.is_nan() and not a.is_nan()) }
+
 fn steps_in(probabilities: [List<List<F64>>], mode: Int) -> Int {
+  claim result == steps_led_by(probabilities, mode)
+
   probabilities.sum(rows => rows.count(row => likeliest_mode(row) == mode))
 }
 
@@ -52,6 +93,7 @@ pub fn likeliest_mode(row: [F64]) -> Mode {
   require not row.is_empty()
 
   claim result < row.size
+  claim is_likeliest(row, result)
   claim if row.all(chance => chance.is_finite()) {
     every chance in row { chance <= row[result] }
   }
