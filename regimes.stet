@@ -52,6 +52,7 @@ pub fn fit<Observation: Owned + Copy, Parameters: Owned + Copy>(
   claim if succeeds { never_takes(result.model.chain.transitions, forbidden) }
   claim if succeeds { keeps_all_labels(result.probabilities, sequences) }
   claim if succeeds { result.matches_model(family, sequences) }
+  claim if succeeds { result.is_rated_fairly(family, options) }
 
   check_forbidden(forbidden, mode_count)
   topology = Topology { mode_count, forbidden: Set.of(forbidden) }
@@ -82,7 +83,9 @@ pub fn compare<Observation: Owned + Copy, Parameters: Owned + Copy>(
   }
 
   claim if succeeds {
-    every each in result.fits { each.matches_model(family, sequences) }
+    every each in result.fits {
+      each.matches_model(family, sequences) and each.is_rated_fairly(family, options)
+    }
   }
 
   // No count is dropped silently.
@@ -100,7 +103,10 @@ pub fn compare<Observation: Owned + Copy, Parameters: Owned + Copy>(
   var fits = List<Fit<Parameters>>(), unfitted = List<Unfitted>()
   for at, mode_count in counts {
     invariant every count in counts[..at] { is_reported(count, fits, unfitted) }
-    invariant every each in fits { each.matches_model(family, sequences) }
+    invariant every each in fits {
+      each.matches_model(family, sequences) and each.is_rated_fairly(family, options)
+    }
+
     invariant every each in fits {
       never_takes(each.model.chain.transitions, forbidden)
         and keeps_all_labels(each.probabilities, sequences)

@@ -6,7 +6,7 @@ import ./chain { Counts, Topology }
 import ./guessing
 import ./model { Family, Model, Sequence, check_labels, keeps_all_labels }
 import ./problem { Problem }
-import ./rating { Criterion, Rating, is_best_of, rate, recommend }
+import ./rating { Criterion, Rating, are_all_used, is_best_of, rate, recommend }
 import ./training { Dataset, Stopping, Trained, train }
 
 pub data Options {
@@ -65,17 +65,49 @@ pub spec fn Fit.matches_model<Parameters: Owned, Observation: Owned>(
     and identical(@rating.log_likelihood, estimate.log_likelihood)
 }
 
+// This goes by the fit's probabilities, whatever its rating says.
+pub spec fn Fit.uses_every_mode(self, min_steps: Int) -> Bool {
+  are_all_used(@probabilities, @model.modes.size, min_steps)
+}
+
+// The rating follows from the fit's own probabilities and size, under these options.
+pub spec fn Fit.is_rated_fairly<Parameters: Owned, Observation>(
+  self,
+  family: Family<Observation, Parameters>,
+  options: Options,
+) -> Bool {
+  is_fair(@rating, @probabilities, @model.chain.topology, family.parameter_count, options)
+}
+
+spec fn is_fair(
+  rating: Rating,
+  probabilities: [List<List<F64>>],
+  topology: Topology,
+  parameters_per_mode: Int,
+  options: Options,
+) -> Bool {
+  rating.uses_every_mode == are_all_used(probabilities, topology.mode_count, options.min_steps)
+    and rating.parameter_count
+      == topology.free_chances() + topology.mode_count * parameters_per_mode
+    and rating.is_penalized_by(options.criterion, probabilities)
+}
+
 data Start<Parameters: Owned> { trained: Trained<Parameters>, rating: Rating }
 type Outcome<Parameters: Owned> = finished(Start<Parameters>) | failed(Problem)
 
 spec fn Start.is_rated<Parameters: Owned, Observation: Owned>(
   self,
   dataset: Dataset<Observation, Parameters>,
+  options: Options,
 ) -> Bool {
   opaque
 
   @trained.model.estimate(dataset.family, dataset.sequences) returns estimate
     and identical(@rating.log_likelihood, estimate.log_likelihood)
+    and is_fair(
+      @rating, estimate.probabilities, @trained.model.chain.topology,
+      dataset.family.parameter_count, options,
+    )
 }
 
 pub fn fit<Observation: Owned, Parameters: Owned + Copy>(
@@ -87,6 +119,15 @@ pub fn fit<Observation: Owned, Parameters: Owned + Copy>(
   claim if succeeds { identical(result.model.chain.topology, topology) }
   claim if succeeds { keeps_all_labels(result.probabilities, dataset.sequences) }
   claim if succeeds { result.matches_model(dataset.family, dataset.sequences) }
+  claim if succeeds { result.is_rated_fairly(dataset.family, options) }
+  claim if succeeds {
+    any start in result.starts { identical(start, result.rating) }
+  }
+
+  claim if succeeds and not result.rating.uses_every_mode {
+    every start in result.starts { not (start.log_likelihood > result.rating.log_likelihood) }
+  }
+
   claim if succeeds and result.starts.any(start => start.uses_every_mode) {
     is_best_of(result.rating, result.starts)
   }
@@ -102,13 +143,13 @@ pub fn fit<Observation: Owned, Parameters: Owned + Copy>(
   })
 
   prove every outcome in outcomes {
-    if outcome is :finished(start) { start.is_rated(dataset) }
+    if outcome is :finished(start) { start.is_rated(dataset, options) }
   }
 
   var starts = List<Start<Parameters>>(), failed_starts = List<Problem>()
   for outcome in outcomes {
     invariant every start in starts { identical(start.trained.model.chain.topology, topology) }
-    invariant every start in starts { start.is_rated(dataset) }
+    invariant every start in starts { start.is_rated(dataset, options) }
 
     match outcome {
       :finished(start) => starts.push(start)
@@ -143,7 +184,7 @@ fn run_start<Observation: Owned, Parameters: Owned + Copy>(
   options: Options,
 ) -> Start<Parameters> fails Problem {
   claim if succeeds { identical(result.trained.model.chain.topology, topology) }
-  claim if succeeds { result.is_rated(dataset) }
+  claim if succeeds { result.is_rated(dataset, options) }
 
   trained = train(dataset, guessing.guess(dataset, topology, edit rng), options.stopping)
   estimate = trained.model.estimate(dataset.family, dataset.sequences)

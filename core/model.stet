@@ -39,6 +39,7 @@ pub fn Model.estimate<Parameters: Owned, Observation: Owned>(
   sequences: [Sequence<Observation>],
 ) -> Estimate fails Problem {
   claim if succeeds { keeps_all_labels(result.probabilities, sequences) }
+  claim if succeeds { result.counts.initial.size == @modes.size }
 
   check_labels(sequences, @modes.size)
   var probabilities = List<List<List<F64>>>()
