@@ -5,10 +5,11 @@
 // as scores, becomes log beliefs on the way forward, and becomes probabilities on the way back.
 
 import ./chain { Chain, Counts, Mode }
+import ./counting { less_peak, log_ways_into, plain_ways_into, plus_pair, plus_pairs, ways_into }
 import ./problem { Position, Problem }
 
 // A sum of chances that's smaller than this may be missing terms that underflowed.
-const smallest_safe_sum = 1e-200
+internal const smallest_safe_sum = 1e-200
 
 // The known mode of some of a sequence's steps.
 pub type Labels = Map<Size, Mode>
@@ -29,8 +30,21 @@ internal fn infer(
   sequence: Size,
   edit counts: Counts,
 ) -> Inference fails Problem {
+  proved require every row in scores { row.size == chain.topology.mode_count }
+  proved require is_square(counts.transitions, chain.topology.mode_count)
+
   claim if succeeds { result.probabilities.size == (old scores).size }
   claim if succeeds { keeps_labels(result.probabilities, labels) }
+  claim if succeeds {
+    log_beliefs_of(chain, old scores, labels, sequence) is some(log_beliefs)
+      and has_counted(
+        counts.transitions,
+        (old counts).transitions,
+        chain,
+        log_beliefs,
+        result.probabilities,
+      )
+  }
 
   var rows = take scores
   log_likelihood = forward(chain, edit rows, labels, sequence)
@@ -47,6 +61,28 @@ pub spec fn keeps_labels(probabilities: [List<F64>], labels: Labels) -> Bool {
 pub spec fn is_certain(row: [F64], label: Int) -> Bool {
   0 <= label < row.size and every mode, chance in row {
     chance == if mode == label { 1.0 } else { 0.0 }
+  }
+}
+
+pub spec fn is_square(rows: [List<F64>], size: Int) -> Bool {
+  rows.size == size and every row in rows { row.size == size }
+}
+
+pub spec fn has_counted(
+  after: [List<F64>],
+  before: [List<F64>],
+  chain: Chain,
+  log_beliefs: [List<F64>],
+  probabilities: [List<F64>],
+) -> Bool {
+  size = chain.topology.mode_count
+  is_square(before, size) and is_square(after, size) and every from in 0..size {
+    every to in 0..size {
+      identical(
+        after[from][to],
+        plus_pairs(before[from][to], chain, log_beliefs, probabilities, from, to),
+      )
+    }
   }
 }
 
@@ -83,13 +119,43 @@ fn forward(chain: Chain, edit rows: [List<F64>], labels: Labels, sequence: Size)
   if rows.is_empty() { 0.0 } else { log_likelihood + arrivals.beliefs.sum().ln() }
 }
 
+// This is `forward` in a form that a claim can call.
+internal fn log_beliefs_of(
+  chain: Chain,
+  take scores: List<List<F64>>,
+  labels: Labels,
+  sequence: Size,
+) -> List<List<F64>>? {
+  var rows = take scores
+  _ = forward(chain, edit rows, labels, sequence) catch _ { return none }
+  rows
+}
+
 // Turns log beliefs into probabilities. The probability of each mode at the following step is
 // divided among the modes that it may have come from, and each part is an expected transition.
 fn backward(chain: Chain, edit rows: [List<F64>], labels: Labels, edit counts: Counts) {
+  spec mode_count = chain.topology.mode_count
+
+  proved require every row in rows { row.size == mode_count }
+  proved require is_square(counts.transitions, mode_count)
+
   claim keeps_labels(rows, labels)
+  claim is_square(counts.transitions, mode_count)
+  claim has_counted(counts.transitions, (old counts).transitions, chain, old rows, rows)
 
   var arrivals = Arrivals.new(chain.topology.mode_count)
   for step in reverse 0..rows.size {
+    invariant arrivals.log_beliefs.size == mode_count
+    invariant every earlier in 0..step { identical(rows[earlier], (old rows)[earlier]) }
+    invariant is_square(counts.transitions, mode_count)
+    invariant has_counted(
+      counts.transitions,
+      (old counts).transitions,
+      chain,
+      (old rows)[step..],
+      rows[step..],
+    )
+
     arrivals.leave_from(rows[step])
     if step == rows.size - 1 {
       rows[step].copy_from(arrivals.beliefs)
@@ -120,6 +186,8 @@ fn normalize(edit row: [F64], label: Mode?) {
 
 // Subtracts the largest logarithm from them all and returns it, or none if all are logarithms of 0.
 fn subtract_peak(edit logarithms: [F64]) -> F64? {
+  claim identical(logarithms, less_peak(old logarithms))
+
   peak = try logarithms.max()
   if peak == -F64.infinity() { return none }
   for edit logarithm in logarithms { logarithm -= peak }
@@ -129,6 +197,12 @@ fn subtract_peak(edit logarithms: [F64]) -> F64? {
 // The ways of getting from one step's beliefs to a mode at the next step. `weights` has one for
 // each mode that may be left.
 type Arrivals { log_beliefs: List<F64>, beliefs: List<F64>, weights: List<F64> }
+  claim @beliefs.size == @log_beliefs.size and @weights.size == @log_beliefs.size
+
+spec fn Arrivals.is_ready_for(self, chain: Chain) -> Bool {
+  @log_beliefs.size == chain.topology.mode_count
+    and every mode, belief in @beliefs { identical(belief, @log_beliefs[mode].exp()) }
+}
 
 // A chance of `sum * log_scale.exp()`.
 data Scaled { sum: F64, log_scale: F64 = 0.0 }
@@ -139,6 +213,11 @@ fn Arrivals.new(mode_count: Size) -> Arrivals {
 }
 
 fn Arrivals.leave_from(edit self, log_beliefs: [F64]) {
+  claim if log_beliefs.size == @log_beliefs.size {
+    identical(@log_beliefs, log_beliefs)
+      and every mode, belief in @beliefs { identical(belief, log_beliefs[mode].exp()) }
+  }
+
   for mode, log_belief in log_beliefs {
     @log_beliefs[mode] = log_belief
     @beliefs[mode] = log_belief.exp()
@@ -147,19 +226,38 @@ fn Arrivals.leave_from(edit self, log_beliefs: [F64]) {
 
 // Sets the weights for arriving in a mode, and returns their sum.
 fn Arrivals.weigh(edit self, chain: Chain, to: Mode) -> Scaled {
+  claim identical(result.sum, @weights.sum())
+  claim if @is_ready_for(chain) { identical(@weights, ways_into(chain, @log_beliefs, to)) }
+
   var sum = 0.0
   for from, belief in @beliefs {
+    invariant identical(sum, @weights[..from].sum())
+
     @weights[from] = belief * chain.transitions[from][to]
     sum += @weights[from]
+  }
+
+  prove if @is_ready_for(chain) {
+    identical(@weights, plain_ways_into(chain, @log_beliefs, to))
   }
 
   if sum >= smallest_safe_sum { Scaled { sum } } else { @weigh_by_logarithms(chain, to) }
 }
 
 fn Arrivals.weigh_by_logarithms(edit self, chain: Chain, to: Mode) -> Scaled {
+  claim identical(result.sum, @weights.sum())
+  claim if @is_ready_for(chain) {
+    identical(
+      @weights,
+      less_peak(log_ways_into(chain, @log_beliefs, to)).map(logarithm => logarithm.exp()),
+    )
+  }
+
   for from, log_belief in @log_beliefs {
     @weights[from] = log_belief + chain.transitions[from][to].ln()
   }
+
+  prove if @is_ready_for(chain) { identical(@weights, log_ways_into(chain, @log_beliefs, to)) }
 
   // With no way to arrive, every weight comes out as 0, whatever the scale.
   log_scale = subtract_peak(edit @weights) else 0.0
@@ -180,6 +278,16 @@ fn Arrivals.trace_back(
   edit row: [F64],
   edit transitions: [List<F64>],
 ) {
+  proved require @is_ready_for(chain)
+  proved require is_square(transitions, chain.topology.mode_count)
+
+  claim is_square(transitions, chain.topology.mode_count)
+  claim every from, counts in transitions {
+    every to, count in counts {
+      identical(count, plus_pair((old transitions)[from][to], chain, @log_beliefs, next, from, to))
+    }
+  }
+
   row.fill(0.0)
   for to, chance in next {
     if chance == 0.0 { continue }

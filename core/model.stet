@@ -1,7 +1,7 @@
 // A hidden Markov model over the user's own types, and what it says about their sequences.
 
 import ./chain { Chain, Counts }
-import ./inference { Labels, is_certain }
+import ./inference { Labels, is_certain, is_square }
 import ./problem { Position, Problem }
 
 // One unbroken run of observations. `labels` maps a step to the mode that it's known to be in.
@@ -45,6 +45,8 @@ pub fn Model.estimate<Parameters: Owned, Observation: Owned>(
   var probabilities = List<List<List<F64>>>()
   var counts = Counts.zero(@modes.size), log_likelihood = 0.0
   for number, sequence in sequences {
+    invariant is_square(counts.transitions, @modes.size)
+
     scores = score_steps(family, @modes, sequence.observations, number)
     found = inference.infer(@chain, scores, sequence.labels, number, edit counts)
     log_likelihood += found.log_likelihood
@@ -90,6 +92,10 @@ fn score_steps<Observation, Parameters>(
   sequence: Size,
 ) -> List<List<F64>> {
   claim if succeeds { result.size == observations.size }
+  claim if succeeds {
+    every row in result { row.size == modes.size }
+  }
+
   claim if succeeds {
     every row in result {
       every score in row { score < F64.infinity() }
