@@ -13,9 +13,16 @@ pub spec fn plus_pairs(
   from: Int,
   to: Int,
 ) -> F64 {
+  claim if only_starts(probabilities, to) { identical(result, total) }
+
   if log_beliefs.size < 2 or probabilities.size < 2 { return total }
   later = plus_pairs(total, chain, log_beliefs[1..], probabilities[1..], from, to)
   plus_pair(later, chain, log_beliefs[0], probabilities[1], from, to)
+}
+
+// The mode has no probability at any step but the first.
+pub spec fn only_starts(probabilities: [List<F64>], mode: Int) -> Bool {
+  every step in 1..probabilities.size { probabilities[step].get(mode) == 0.0 }
 }
 
 // A pair's term is the probability of `to` at its second step, times the share of the ways into

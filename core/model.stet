@@ -1,6 +1,7 @@
 // A hidden Markov model over the user's own types, and what it says about their sequences.
 
 import ./chain { Chain, Counts }
+import ./counting { only_starts, plus_pairs }
 import ./inference { Labels, is_certain, is_square }
 import ./problem { Position, Problem }
 
@@ -40,12 +41,26 @@ pub fn Model.estimate<Parameters: Owned, Observation: Owned>(
 ) -> Estimate fails Problem {
   claim if succeeds { keeps_all_labels(result.probabilities, sequences) }
   claim if succeeds { result.counts.initial.size == @modes.size }
+  claim if succeeds {
+    @counts_only_within(family, sequences, result.probabilities, result.counts)
+  }
+
+  // A mode that only ever starts a sequence is never said to have been switched to.
+  claim if succeeds {
+    every from in 0..@modes.size {
+      every to in 0..@modes.size {
+        if every rows in result.probabilities { only_starts(rows, to) } {
+          result.counts.transitions[from][to] == 0.0
+        }
+      }
+    }
+  }
 
   check_labels(sequences, @modes.size)
   var probabilities = List<List<List<F64>>>()
   var counts = Counts.zero(@modes.size), log_likelihood = 0.0
   for number, sequence in sequences {
-    invariant is_square(counts.transitions, @modes.size)
+    invariant @counts_only_within(family, sequences[..number], probabilities, counts)
 
     scores = score_steps(family, @modes, sequence.observations, number)
     found = inference.infer(@chain, scores, sequence.labels, number, edit counts)
@@ -55,6 +70,53 @@ pub fn Model.estimate<Parameters: Owned, Observation: Owned>(
   }
 
   Estimate { probabilities, counts, log_likelihood }
+}
+
+// Each transition's count is the sum of one term for each pair of neighboring steps within a
+// sequence, so it has nothing from the end of one sequence to the start of another.
+pub spec fn Model.counts_only_within<Parameters: Owned, Observation: Owned>(
+  self,
+  family: Family<Observation, Parameters>,
+  sequences: [Sequence<Observation>],
+  probabilities: [List<List<F64>>],
+  counts: Counts,
+) -> Bool {
+  is_square(counts.transitions, @modes.size) and every from in 0..@modes.size {
+    every to in 0..@modes.size {
+      identical(
+        counts.transitions[from][to],
+        @sum_of_pairs(family, sequences, probabilities, from, to),
+      )
+    }
+  }
+}
+
+spec fn Model.sum_of_pairs<Parameters: Owned, Observation: Owned>(
+  self,
+  family: Family<Observation, Parameters>,
+  sequences: [Sequence<Observation>],
+  probabilities: [List<List<F64>>],
+  from: Int,
+  to: Int,
+) -> F64 {
+  claim if every rows in probabilities { only_starts(rows, to) } { result == 0.0 }
+
+  if probabilities.size != sequences.size { return 0.0 }
+  last = Size.of(sequences.size - 1) else return 0.0
+  earlier = @sum_of_pairs(family, sequences[..last], probabilities[..last], from, to)
+  log_beliefs = @log_beliefs(family, sequences[last], last) else return earlier
+  plus_pairs(earlier, @chain, log_beliefs, probabilities[last], from, to)
+}
+
+// Only claims call this. It sees one sequence, so no term can draw on another's beliefs.
+fn Model.log_beliefs<Parameters: Owned, Observation: Owned>(
+  self,
+  family: Family<Observation, Parameters>,
+  sequence: Sequence<Observation>,
+  number: Size,
+) -> List<List<F64>>? {
+  scores = score_steps(family, @modes, sequence.observations, number) catch _ { return none }
+  inference.log_beliefs_of(@chain, scores, sequence.labels, number)
 }
 
 // Every step has a row, and a labeled step's row is 1 for its label and 0 for the other modes.
