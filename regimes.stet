@@ -52,6 +52,7 @@ pub fn fit<Observation: Owned + Copy, Parameters: Owned + Copy>(
   claim if succeeds { never_takes(result.model.chain.transitions, forbidden) }
   claim if succeeds { keeps_all_labels(result.probabilities, sequences) }
   claim if succeeds { result.matches_model(family, sequences) }
+  claim if succeeds { result.keeps_apart(family, sequences, options.stopping) }
   claim if succeeds { result.is_rated_fairly(family, options) }
 
   check_forbidden(forbidden, mode_count)
@@ -84,7 +85,9 @@ pub fn compare<Observation: Owned + Copy, Parameters: Owned + Copy>(
 
   claim if succeeds {
     every each in result.fits {
-      each.matches_model(family, sequences) and each.is_rated_fairly(family, options)
+      each.matches_model(family, sequences)
+        and each.keeps_apart(family, sequences, options.stopping)
+        and each.is_rated_fairly(family, options)
     }
   }
 
@@ -104,7 +107,9 @@ pub fn compare<Observation: Owned + Copy, Parameters: Owned + Copy>(
   for at, mode_count in counts {
     invariant every count in counts[..at] { is_reported(count, fits, unfitted) }
     invariant every each in fits {
-      each.matches_model(family, sequences) and each.is_rated_fairly(family, options)
+      each.matches_model(family, sequences)
+        and each.keeps_apart(family, sequences, options.stopping)
+        and each.is_rated_fairly(family, options)
     }
 
     invariant every each in fits {

@@ -65,6 +65,18 @@ pub spec fn Fit.matches_model<Parameters: Owned, Observation: Owned>(
     and identical(@rating.log_likelihood, estimate.log_likelihood)
 }
 
+// No transition between sequences is in the counts, or behind the chances. With no iterations, the
+// chances are only a guess.
+pub spec fn Fit.keeps_apart<Parameters: Owned, Observation: Owned>(
+  self,
+  family: Family<Observation, Parameters>,
+  sequences: [Sequence<Observation>],
+  stopping: Stopping,
+) -> Bool {
+  @model.counts_only_within(family, sequences, @probabilities, @counts)
+    and (stopping.max_iterations == 0 or @model.is_learned_from(family, sequences))
+}
+
 // This goes by the fit's probabilities, whatever its rating says.
 pub spec fn Fit.uses_every_mode(self, min_steps: Int) -> Bool {
   are_all_used(@probabilities, @model.modes.size, min_steps)
@@ -95,7 +107,8 @@ spec fn is_fair(
 data Start<Parameters: Owned> { trained: Trained<Parameters>, rating: Rating }
 type Outcome<Parameters: Owned> = finished(Start<Parameters>) | failed(Problem)
 
-spec fn Start.is_rated<Parameters: Owned, Observation: Owned>(
+// What a start must meet for the fit that's made from it to keep the claims of `fit`.
+spec fn Start.is_sound<Parameters: Owned, Observation: Owned>(
   self,
   dataset: Dataset<Observation, Parameters>,
   options: Options,
@@ -104,6 +117,8 @@ spec fn Start.is_rated<Parameters: Owned, Observation: Owned>(
 
   @trained.model.estimate(dataset.family, dataset.sequences) returns estimate
     and identical(@rating.log_likelihood, estimate.log_likelihood)
+    and (options.stopping.max_iterations == 0
+      or @trained.model.is_learned_from(dataset.family, dataset.sequences))
     and is_fair(
       @rating, estimate.probabilities, @trained.model.chain.topology,
       dataset.family.parameter_count, options,
@@ -119,6 +134,10 @@ pub fn fit<Observation: Owned, Parameters: Owned + Copy>(
   claim if succeeds { identical(result.model.chain.topology, topology) }
   claim if succeeds { keeps_all_labels(result.probabilities, dataset.sequences) }
   claim if succeeds { result.matches_model(dataset.family, dataset.sequences) }
+  claim if succeeds {
+    result.keeps_apart(dataset.family, dataset.sequences, options.stopping)
+  }
+
   claim if succeeds { result.is_rated_fairly(dataset.family, options) }
   claim if succeeds {
     any start in result.starts { identical(start, result.rating) }
@@ -143,13 +162,13 @@ pub fn fit<Observation: Owned, Parameters: Owned + Copy>(
   })
 
   prove every outcome in outcomes {
-    if outcome is :finished(start) { start.is_rated(dataset, options) }
+    if outcome is :finished(start) { start.is_sound(dataset, options) }
   }
 
   var starts = List<Start<Parameters>>(), failed_starts = List<Problem>()
   for outcome in outcomes {
     invariant every start in starts { identical(start.trained.model.chain.topology, topology) }
-    invariant every start in starts { start.is_rated(dataset, options) }
+    invariant every start in starts { start.is_sound(dataset, options) }
 
     match outcome {
       :finished(start) => starts.push(start)
@@ -184,7 +203,7 @@ fn run_start<Observation: Owned, Parameters: Owned + Copy>(
   options: Options,
 ) -> Start<Parameters> fails Problem {
   claim if succeeds { identical(result.trained.model.chain.topology, topology) }
-  claim if succeeds { result.is_rated(dataset, options) }
+  claim if succeeds { result.is_sound(dataset, options) }
 
   trained = train(dataset, guessing.guess(dataset, topology, edit rng), options.stopping)
   estimate = trained.model.estimate(dataset.family, dataset.sequences)

@@ -119,6 +119,29 @@ fn Model.log_beliefs<Parameters: Owned, Observation: Owned>(
   inference.log_beliefs_of(@chain, scores, sequence.labels, number)
 }
 
+// The chances come from the counts of an earlier model, taken within each of these sequences.
+pub spec fn Model.is_learned_from<Parameters: Owned, Observation: Owned>(
+  self,
+  family: Family<Observation, Parameters>,
+  sequences: [Sequence<Observation>],
+) -> Bool {
+  opaque
+
+  any earlier: Model<Parameters> { earlier.leads_to(@chain, family, sequences) }
+}
+
+pub spec fn Model.leads_to<Parameters: Owned, Observation: Owned>(
+  self,
+  next: Chain,
+  family: Family<Observation, Parameters>,
+  sequences: [Sequence<Observation>],
+) -> Bool {
+  @estimate(family, sequences) returns estimate
+    and @counts_only_within(family, sequences, estimate.probabilities, estimate.counts)
+    and Chain.from_counts(@chain.topology, estimate.counts) returns _
+    and identical(next, Chain.from_counts(@chain.topology, estimate.counts))
+}
+
 // Every step has a row, and a labeled step's row is 1 for its label and 0 for the other modes.
 pub spec fn keeps_all_labels<Observation: Owned>(
   probabilities: [List<List<F64>>],

@@ -40,11 +40,19 @@ pub fn train<Observation: Owned, Parameters: Owned>(
     identical(result.model.chain.topology, (old guess).chain.topology)
   }
 
+  claim if succeeds and stopping.max_iterations > 0 {
+    result.model.is_learned_from(dataset.family, dataset.sequences)
+  }
+
   least_change = stopping.tolerance * F64(dataset.observations.size)
   var model = take guess, previous = -F64.infinity()
   for iteration in 0..stopping.max_iterations {
+    invariant iteration == 0 or model.is_learned_from(dataset.family, dataset.sequences)
+
+    spec earlier = model
     estimate = model.estimate(dataset.family, dataset.sequences)
     update(edit model, dataset, estimate)
+    prove earlier.leads_to(model.chain, dataset.family, dataset.sequences)
 
     // A refit that's only approximate can lower the likelihood, and that isn't convergence.
     if (estimate.log_likelihood - previous).abs() <= least_change {
