@@ -156,3 +156,33 @@ test "a forbidden transition doesn't affect a count that lacks one of its modes"
   found = compare(normal(), sequences, [2, 3], edit first, transitions([(0, 2)]))
   expect found.fits[0].starts == fit(normal(), sequences, 2, edit second).starts
 }
+
+test "a fit and a comparison each draw just one random number" {
+  var fitted = random.new(1), compared = random.new(1), plain = random.new(1)
+  sequences = [sequence([0.0, 1.0, 9.0])]
+  _ = fit(normal(), sequences, 2, edit fitted)
+  _ = compare(normal(), sequences, [1, 2], edit compared)
+  _ = plain.next()
+  second = plain.next()
+  expect fitted.next() == second and compared.next() == second
+}
+
+test "the order of the labels and of the forbidden transitions changes nothing" (seed: u32) {
+  var first = random.new(seed), second = random.new(seed)
+  observations = [0.0, 1.0, 9.0, 8.0, 4.0, 5.0, 0.5]
+  labels: List<(Size, Size)> = [(0, 0), (2, 1), (3, 1), (6, 0)]
+  forbidden = transitions([(0, 2), (1, 0), (2, 1)])
+  options = Options { starts: 3 }
+  found = fit(normal(), [sequence(observations, labels)], 3, edit first, forbidden, options)
+  reordered = [sequence(observations, labels.reversed())]
+  expect fit(normal(), reordered, 3, edit second, forbidden.reversed() + forbidden, options)
+    == found
+}
+
+test "a tie for the recommendation goes to fewer modes" {
+  var rng = random.new(1)
+  var found = compare(normal(), [sequence([0.0, 1.0, 90.0, 91.0])], [2, 1], edit rng)
+  expect found.recommended()?.model.modes.size == 2
+  found.fits[0].rating.penalized_likelihood = found.fits[1].rating.penalized_likelihood
+  expect found.recommended()?.model.modes.size == 1
+}
