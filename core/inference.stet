@@ -92,6 +92,7 @@ pub spec fn has_counted(
 // right.
 fn forward(chain: Chain, edit rows: [List<F64>], labels: Labels, sequence: Size) -> F64 {
   var arrivals = Arrivals.new(chain.topology.mode_count), log_likelihood = 0.0
+  var log_chances = chain.initial.map(chance => chance.ln())
   for step in 0..rows.size {
     at = Position { sequence, step }
     edit row = rows[step]
@@ -101,22 +102,27 @@ fn forward(chain: Chain, edit rows: [List<F64>], labels: Labels, sequence: Size)
       row[label] = score
     }
 
-    // An outlier's scores can be so low that adding the chances to them would change nothing.
-    log_likelihood += subtract_peak(edit row) else fail Problem.impossible(at)
-    for mode in 0..row.size {
-      row[mode] += if step == 0 {
-        chain.initial[mode].ln()
-      } else {
-        arrivals.log_total(chain, mode)
-      }
+    if step > 0 {
+      for mode in 0..log_chances.size { log_chances[mode] = arrivals.log_total(chain, mode) }
     }
 
+    // An outlier's scores can be so low that adding the chances to them would change nothing. So
+    // they're first made relative to the best score of a mode that can be reached.
+    if log_chances.has(-F64.infinity()) { rule_out_unreachable(edit row, log_chances) }
+    log_likelihood += subtract_peak(edit row) else fail Problem.impossible(at)
+    for mode, log_chance in log_chances { row[mode] += log_chance }
     log_likelihood += subtract_peak(edit row) else fail Problem.impossible(at)
     if not log_likelihood.is_finite() { fail Problem.overflow(at) }
     arrivals.leave_from(row)
   }
 
   if rows.is_empty() { 0.0 } else { log_likelihood + arrivals.beliefs.sum().ln() }
+}
+
+fn rule_out_unreachable(edit scores: [F64], log_chances: [F64]) {
+  for mode, log_chance in log_chances {
+    if log_chance == -F64.infinity() { scores[mode] = -F64.infinity() }
+  }
 }
 
 // This is `forward` in a form that a claim can call.

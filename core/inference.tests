@@ -72,6 +72,17 @@ test "an outlier that all modes score alike says nothing about the mode" {
   expect are_near(found.probabilities, [[0.5, 0.5], [0.25, 0.75]])
 }
 
+test "an outlier says nothing if the only mode that suits it can't be reached" {
+  var counts = Counts.zero(3)
+  topology = Topology { mode_count: 3, forbidden: Set.of([Transition { from: 1, to: 0 }]) }
+  chances: List<F64> = [0.0, 0.9, 0.1]
+  chain =
+    Chain.from_counts(topology, Counts { initial: chances, transitions: List.filled(3, chances) })
+  scores = List.filled(2, [-1e20, -1e30, -1e30].list())
+  found = infer(chain, scores, Map(), 0, edit counts)
+  expect are_near(found.probabilities, [chances, chances])
+}
+
 test "labels that need a forbidden transition are refused" {
   var counts = Counts.zero(2)
   scores = List.filled(4, [0.0, 0.0].list())
