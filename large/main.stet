@@ -50,7 +50,10 @@ fn main() {
 
   family = Family { score, refit, parameter_count: 1 }
   options = Options { starts: 3, stopping: Stopping { max_iterations: 2 } }
-  fit = regimes.fit(family, [Sequence { observations: xs }], 4, edit rng, options: options)
+  sequences = [Sequence { observations: xs }]
+  comparison = regimes.compare(family, sequences, [1, 4], edit rng, options: options)
+  fit = comparison.recommended() else panic("nothing is recommended")
+  if fit.model.modes.size != 4 { panic("four modes should be recommended") }
 
   expected = textbook(fit.model, xs)
   if not fit.rating.log_likelihood.is_near(expected.log_likelihood, 1e-5) {
