@@ -14,6 +14,11 @@ pub fn compare_and_recommend<Observation: Owned + Copy, Parameters: Owned + Copy
   forbidden: [Transition],
   options: Options,
 ) -> Advice<Parameters> fails Problem {
+  claim if succeeds { not result.fits.is_empty() }
+  claim if succeeds and result.recommended is some(best) {
+    best.matches_model(family, sequences) and best.is_rated_fairly(family, options)
+  }
+
   // The use of the modes is judged here from each fit's probabilities, and not from its rating.
   claim if succeeds {
     (result.recommended is none)
