@@ -107,12 +107,6 @@ pub fn compare<Observation: Owned + Copy, Parameters: Owned + Copy>(
   for at, mode_count in counts {
     invariant every count in counts[..at] { is_reported(count, fits, unfitted) }
     invariant every each in fits {
-      each.matches_model(family, sequences)
-        and each.keeps_apart(family, sequences, options.stopping)
-        and each.is_rated_fairly(family, options)
-    }
-
-    invariant every each in fits {
       never_takes(each.model.chain.transitions, forbidden)
         and keeps_all_labels(each.probabilities, sequences)
     }

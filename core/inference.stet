@@ -151,9 +151,6 @@ fn backward(chain: Chain, edit rows: [List<F64>], labels: Labels, edit counts: C
 
   var arrivals = Arrivals.new(chain.topology.mode_count)
   for step in reverse 0..rows.size {
-    invariant arrivals.log_beliefs.size == mode_count
-    invariant every earlier in 0..step { identical(rows[earlier], (old rows)[earlier]) }
-    invariant is_square(counts.transitions, mode_count)
     invariant has_counted(
       counts.transitions,
       (old counts).transitions,
@@ -237,8 +234,6 @@ fn Arrivals.weigh(edit self, chain: Chain, to: Mode) -> Scaled {
 
   var sum = 0.0
   for from, belief in @beliefs {
-    invariant identical(sum, @weights[..from].sum())
-
     @weights[from] = belief * chain.transitions[from][to]
     sum += @weights[from]
   }

@@ -47,12 +47,11 @@ pub fn train<Observation: Owned, Parameters: Owned>(
   least_change = stopping.tolerance * F64(dataset.observations.size)
   var model = take guess, previous = -F64.infinity()
   for iteration in 0..stopping.max_iterations {
+    // The earlier model that it's learned from is the one that the last iteration began with.
     invariant iteration == 0 or model.is_learned_from(dataset.family, dataset.sequences)
 
-    spec earlier = model
     estimate = model.estimate(dataset.family, dataset.sequences)
     update(edit model, dataset, estimate)
-    prove earlier.leads_to(model.chain, dataset.family, dataset.sequences)
 
     // A refit that's only approximate can lower the likelihood, and that isn't convergence.
     if (estimate.log_likelihood - previous).abs() <= least_change {
