@@ -54,6 +54,7 @@ pub fn fit<Observation: Owned + Copy, Parameters: Owned + Copy>(
   claim if succeeds { result.matches_model(family, sequences) }
   claim if succeeds { result.keeps_apart(family, sequences, options.stopping) }
   claim if succeeds { result.is_rated_fairly(family, options) }
+  claim if succeeds { result.is_best_start() }
 
   check_forbidden(forbidden, mode_count)
   topology = Topology { mode_count, forbidden: Set.of(forbidden) }
@@ -88,6 +89,7 @@ pub fn compare<Observation: Owned + Copy, Parameters: Owned + Copy>(
       each.matches_model(family, sequences)
         and each.keeps_apart(family, sequences, options.stopping)
         and each.is_rated_fairly(family, options)
+        and each.is_best_start()
     }
   }
 

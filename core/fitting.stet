@@ -77,6 +77,17 @@ pub spec fn Fit.keeps_apart<Parameters: Owned, Observation: Owned>(
     and (stopping.max_iterations == 0 or @model.is_learned_from(family, sequences))
 }
 
+// The fit is the best of its starts that use every mode. If none does, it's the likeliest of all.
+pub spec fn Fit.is_best_start(self) -> Bool {
+  is_best = if @starts.any(start => start.uses_every_mode) {
+    is_best_of(@rating, @starts)
+  } else {
+    not @starts.any(start => start.log_likelihood > @rating.log_likelihood)
+  }
+
+  is_best and any start in @starts { identical(start, @rating) }
+}
+
 // This goes by the fit's probabilities, whatever its rating says.
 pub spec fn Fit.uses_every_mode(self, min_steps: Int) -> Bool {
   are_all_used(@probabilities, @model.modes.size, min_steps)
@@ -139,17 +150,7 @@ pub fn fit<Observation: Owned, Parameters: Owned + Copy>(
   }
 
   claim if succeeds { result.is_rated_fairly(dataset.family, options) }
-  claim if succeeds {
-    any start in result.starts { identical(start, result.rating) }
-  }
-
-  claim if succeeds and not result.rating.uses_every_mode {
-    every start in result.starts { not (start.log_likelihood > result.rating.log_likelihood) }
-  }
-
-  claim if succeeds and result.starts.any(start => start.uses_every_mode) {
-    is_best_of(result.rating, result.starts)
-  }
+  claim if succeeds { result.is_best_start() }
 
   if dataset.observations.is_empty() { fail :no_steps }
   if topology.dead_end() is some(mode) { fail :dead_end(mode) }
