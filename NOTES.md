@@ -4,6 +4,10 @@
 - **What's the typical stay of a mode that's left, if it's too long for a float?** Here, infinity,
   since none would break rule 8. It takes a chance of leaving under 1e-308, which a fit can have if
   its training is cut short.
+- **How exact is rule 5 when scores are vastly apart?** Here, as exact as the scores themselves. A
+  belief's logarithm is rounded to 16 digits, so two modes that trail a third by 1e17 or more can
+  come out as equally likely, whatever their chances. That only shows if the third can be reached
+  at that step, and a later label or score overrules it.
 
 ## Rules that must always hold
 1. A transition that I forbid has a probability of exactly zero.
@@ -39,5 +43,5 @@
   is 0 or overflows. If all are, the fit fails with the first one's problem.
 - `compare` fails, with the largest count's problem, if no count could be fitted.
 - A fit that ran out of iterations is marked, and can still be recommended.
-- A mode that loses all of its weight keeps its last parameters.
+- A mode whose probability is at most 2.2e-16 at every step keeps its last parameters.
 - If a mode's expected transitions are all exactly 0, the allowed ones get equal chances.

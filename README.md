@@ -102,6 +102,9 @@ no data supports.
 - **Labels give the modes their numbers.** Without them, the order is whatever suits the forbidden
   transitions, and it can change with the random numbers.
 - **For missing observations,** use an optional type. Score none as 0, and skip it in `refit`.
+- **Score what's impossible as negative infinity,** and not as a number like -1e30. If later steps
+  force the model through a score that's over about 1e13 below the best, rounding blurs the
+  probabilities there.
 - **`likeliest_mode` looks at one step.** Where the model is unsure, its picks for two neighboring
   steps can be a forbidden pair, though no path that the model allows has both.
 - **Time** grows with the steps, starts and iterations, and with the square of the modes. On four
@@ -109,29 +112,51 @@ no data supports.
   than the data has can take ten times the iterations.
 
 ## What's proved
-- In every model that `fit` or `compare` returns, a forbidden transition's chance is exactly 0.
-- Their fits, and `estimate`, have probabilities for every step. A labeled step's are exactly 1 for
-  its label and 0 for the other modes.
-- A comparison has at least one fit, and a fit or a problem for each count that you asked for.
-- `recommended()` has the best penalized likelihood among the fits that are rated as using every
-  mode, and is none only if there's no such fit. If any of a fit's starts is rated that way, the
-  fit's rating is the best of those. That the ratings are right is only tested.
+These hold for every fit that `fit` or `compare` returns.
+- A forbidden transition's chance is exactly 0. If one names a mode beyond the largest count, you
+  get no fit.
+- Every step has probabilities. A labeled step's are exactly 1 for its label and 0 for the other
+  modes. That goes for `estimate` too.
+- No transition is counted between sequences, in a fit or by `estimate`. Each count is exactly the
+  sum of one term for each pair of neighboring steps within a sequence, so a mode that only has
+  probability at first steps has a count of 0 from every mode. Unless you allow no iterations, the
+  fit's chances are made from such counts, under an earlier model. That each term is the right
+  size, and that the chances are in proportion to the counts, is only tested.
+- The probabilities, counts and likelihood are just what `estimate` gives for the fit's own model.
+  That `estimate`'s numbers are right is only tested.
+- The rating says that every mode is used exactly when each is the likeliest at `min_steps` steps or
+  more, by the fit's own probabilities. Its penalty is that of your `criterion`, for the number of
+  steps and the model's free parameters.
+- If any start is rated as using every mode, the fit has the best penalized likelihood of those.
+  Otherwise no start is likelier than the fit.
 - `typical_stays()` has none for a mode exactly when the departures in the fit's `counts` come to
-  less than one half. Counting and adding up those departures, and a stay's length, are only tested.
+  less than one half. Adding up those departures, and a stay's length, are only tested.
+
+These hold for a comparison, as `compare` returns it.
+- It has at least one fit, and a fit or a problem for each count that you asked for.
+- `recommended()` uses every mode, by its own probabilities, and has the best penalized likelihood
+  among the fits that do. It's none exactly when there's no such fit.
 
 The proofs are about the calls that return, and are checked for the types that the package and its
-demo use.
+two programs use. They don't say that a request is ever accepted, or that a fit is a good one.
 
 ## What's only tested
 - The probabilities, likelihoods and expected transitions match those from weighing every path of
-  each sequence alone, so no transition is counted between sequences. That includes chances that
-  are too small for a float.
+  each sequence alone. That includes chances that are too small for a float.
+- On a million steps, the probabilities and the likelihood match the textbook algorithm's.
 - The modes that have a typical stay are those with half a departure or more, as found by weighing
   every path.
 - Small requests are fitted if their labels and forbidden transitions can be met, and refused if not.
+  A refusal names the right problem and place.
 - With an exact `refit`, no iteration lowers the likelihood.
+- Training stops just when `stopping` says, and `iterations` and `is_converged` report that. A fall
+  by more than the tolerance isn't convergence.
+- `compare` gives the fits that `fit` would with the same options, and a tie goes to fewer modes.
 - Known models, their stays and their numbers of modes are recovered from simulated data.
-- The same data and random numbers give the same answer.
+- The same data and random numbers give the same answer, on one core or several.
 
+`stet test --scripts` includes the million steps, which test/large.sh runs through large/main.stet.
+
+## What's checked as it runs
 Labels, forbidden transitions and the scores behind each estimate are checked on every call. So are
 indexes, and a mode count below 1, an empty list of counts or an option out of range is a panic.
