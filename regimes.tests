@@ -186,3 +186,18 @@ test "a tie for the recommendation goes to fewer modes" {
   found.fits[0].rating.penalized_likelihood = found.fits[1].rating.penalized_likelihood
   expect found.recommended()?.model.modes.size == 1
 }
+
+test "labels on steps that look like the other mode don't swap the modes" {
+  var rng = random.new(each(1, 2, 3))
+
+  // A high reading in a low stretch is labeled 0, and a low reading in a high stretch is labeled 1.
+  sequences = [
+    sequence([0.0, 1.0, -1.0, 0.0, 2.5, 0.0, -1.0, 1.0, 4.0, 5.0, 3.0, 4.0], [(4, 0)]),
+    sequence([1.0, 0.0, -1.0, 0.0, 4.0, 5.0, 3.0, 1.5, 5.0, 4.0], [(7, 1)]),
+  ]
+
+  found = fit(normal(min_deviation: 1.0), sequences, 2, edit rng)
+  expect found.model.modes[0].mean.is_near(0.0, 0.5)
+  expect found.model.modes[1].mean.is_near(4.0, 0.5)
+  expect found.probabilities[1].map(row => likeliest_mode(row)) == [0, 0, 0, 0, 1, 1, 1, 1, 1, 1]
+}
