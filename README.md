@@ -152,7 +152,8 @@ two programs use. They don't say that a request is ever accepted, or that a fit 
 - Training stops just when `stopping` says, and `iterations` and `is_converged` report that. A fall
   by more than the tolerance isn't convergence.
 - `compare` gives the fits that `fit` would with the same options, and a tie goes to fewer modes.
-- Known models, their stays and their numbers of modes are recovered from simulated data.
+- Known models, their stays and their numbers of modes are recovered from simulated data. Labels on
+  steps that look like another mode don't lead the search astray.
 - The same data and random numbers give the same answer, on one core or several.
 
 `stet test --scripts` includes the million steps, which test/large.sh runs through large/main.stet.

@@ -136,7 +136,7 @@ spec fn Start.is_sound<Parameters: Owned, Observation: Owned>(
     )
 }
 
-pub fn fit<Observation: Owned, Parameters: Owned + Copy>(
+pub fn fit<Observation: Owned + Copy, Parameters: Owned + Copy>(
   dataset: Dataset<Observation, Parameters>,
   topology: Topology,
   seed: u64,
@@ -197,7 +197,7 @@ pub fn fit<Observation: Owned, Parameters: Owned + Copy>(
   }
 }
 
-fn run_start<Observation: Owned, Parameters: Owned + Copy>(
+fn run_start<Observation: Owned + Copy, Parameters: Owned + Copy>(
   dataset: Dataset<Observation, Parameters>,
   topology: Topology,
   edit rng: random.Rng,

@@ -6,8 +6,8 @@
 
 import random
 import ./chain { Chain, Counts, Mode, Topology }
-import ./model { Model }
-import ./numbering
+import ./model { Model, Sequence }
+import ./numbering { Evidence }
 import ./problem { Problem }
 import ./training { Dataset, Stopping, train, weights_of }
 
@@ -18,11 +18,12 @@ const run_lengths = [1, 2, 4, 8, 16, 32]
 // when there are many modes, and hurts when they overlap.
 const most_runs_tried = 6
 
-// The rest are left as they are, since some modes can only be told apart by what's forbidden.
+// The rest are left as they are, since some modes can only be told apart by their labels or by
+// what's forbidden.
 const share_renumbered = 0.5
 const warm_up = Stopping { tolerance: 1e-4, max_iterations: 30 }
 
-pub fn guess<Observation: Owned, Parameters: Owned + Copy>(
+pub fn guess<Observation: Owned + Copy, Parameters: Owned + Copy>(
   dataset: Dataset<Observation, Parameters>,
   topology: Topology,
   edit rng: random.Rng,
@@ -31,35 +32,47 @@ pub fn guess<Observation: Owned, Parameters: Owned + Copy>(
 
   claim if succeeds { identical(result.chain.topology, topology) }
 
-  var modes = guess_modes(dataset, topology.mode_count, edit rng)
+  is_labeled = dataset.sequences.any(sequence => not sequence.labels.is_empty())
   is_restricted = topology.forbidden.any(each => max(each.from, each.to) < topology.mode_count)
-  if is_restricted and rng.chance(share_renumbered) {
-    modes = renumbered(dataset, topology, modes, edit rng)
+  modes = if (is_labeled or is_restricted) and rng.chance(share_renumbered) {
+    // A mode can collapse just for want of its labels, which is no reason to lose the start.
+    renumbered(dataset, topology, edit rng) catch _ {
+      guess_modes(dataset, topology.mode_count, edit rng)
+    }
+  } else {
+    guess_modes(dataset, topology.mode_count, edit rng)
   }
 
   Model { chain: guess_chain(topology, edit rng), modes }
 }
 
-// Forbidden transitions make the modes' order matter. A random order is seldom right, and training
-// can't change it. So this trains briefly with nothing forbidden, and puts what it finds in order.
-fn renumbered<Observation: Owned, Parameters: Owned>(
+// Labels and forbidden transitions make the modes' order matter, and training can't change it. A
+// random order is seldom right, and a few labeled steps may look more like another mode. So this
+// trains briefly with no labels and nothing forbidden, and puts what it finds in order.
+fn renumbered<Observation: Owned + Copy, Parameters: Owned + Copy>(
   dataset: Dataset<Observation, Parameters>,
   topology: Topology,
-  take modes: List<Parameters>,
   edit rng: random.Rng,
 ) -> List<Parameters> fails Problem {
   mode_count = topology.mode_count
-  free = train(dataset, Model { chain: Chain.even(Topology { mode_count }), modes }, warm_up)
-  estimate = free.model.estimate(dataset.family, dataset.sequences)
+  sequences = dataset.sequences.map(sequence => Sequence { observations: sequence.observations })
+  unlabeled = Dataset(dataset.family, sequences)
+  modes = guess_modes(unlabeled, mode_count, edit rng)
+  free = train(unlabeled, Model { chain: Chain.even(Topology { mode_count }), modes }, warm_up)
+  estimate = free.model.estimate(dataset.family, sequences)
 
-  labeled = labeled_steps(dataset, mode_count)
-  unlabeled =
-    List.filled_by(mode_count, mode => Mode(mode)).filter(mode => labeled[mode].is_empty())
-  regimes = numbering.arrange(topology, estimate.counts.transitions, unlabeled, edit rng)
+  weights = List.filled_by(mode_count, regime => weights_of(estimate, regime))
+  misses = labeled_steps(dataset, mode_count).map(steps => {
+    weights.map(in_regime => steps.sum(step => 1.0 - in_regime[step]))
+  })
 
-  // What's forbidden may force a mode onto steps that it had ruled out, so each gets some weight.
+  evidence = Evidence { transitions: estimate.counts.transitions, misses }
+  regimes = numbering.arrange(topology, evidence, edit rng)
+
+  // A label or what's forbidden may force a mode onto steps that it had ruled out, so each gets
+  // some weight.
   List.filled_by(mode_count, mode => {
-    dataset.refit(mode, weights_of(estimate, regimes[mode]).map(weight => max(weight, 1e-8)))
+    dataset.refit(mode, weights[regimes[mode]].map(weight => max(weight, 1e-8)))
   })
 }
 

@@ -9,10 +9,10 @@ test "a guess gives every allowed transition a chance" (seed: u32) {
   expect (chain.initial + chain.transitions[1]).all(chance => chance > 0.0)
 }
 
-test "a labeled mode starts from its labeled steps" (seed: u32) {
+test "unless it's renumbered, a labeled mode starts from its labeled steps" (seed: u32) {
   var rng = random.new(seed)
   sequences = [sequence([0.0, 10.0], [(0, 2)]), sequence([0.0, 10.0, 20.0], [(2, 0)])]
-  modes = guess(Dataset(normal(), sequences), Topology { mode_count: 3 }, edit rng).modes
+  modes = guess_modes(Dataset(normal(), sequences), 3, edit rng)
   expect modes[0].mean.is_near(20.0, 2.0) and modes[2].mean.is_near(0.0, 2.0)
 }
 
@@ -26,4 +26,15 @@ test "most guesses put two modes in different regimes, even if one is rare" {
   }
 
   expect apart >= 80
+}
+
+test "modes that only their labels tell apart are guessed, though they'd collapse without" (
+  seed: u32,
+) {
+  var rng = random.new(seed)
+  labels: List<(Size, Size)> = [(0, 0), (1, 0), (2, 0), (3, 1), (4, 1), (5, 1)]
+  sequences = [sequence([0.0, 0.0, 9.0, 0.0, 9.0, 9.0], labels)]
+  dataset = Dataset(normal(min_deviation: 0.0), sequences)
+  modes = guess(dataset, Topology { mode_count: 2 }, edit rng).modes
+  expect modes.all(mode => mode.deviation > 0.0)
 }

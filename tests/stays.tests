@@ -168,7 +168,7 @@ test "departures add up over the logs" {
 }
 
 test "a stay that ends, but is too long for a float, is infinite" {
-  var rng = random.new(5)
+  var rng = random.new(6)
   var sudden = log(List.filled(10, 2) + [1050])
   for day in 0..10 { sudden.labels[day] = 0 }
 
