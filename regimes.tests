@@ -201,3 +201,18 @@ test "labels on steps that look like the other mode don't swap the modes" {
   expect found.model.modes[1].mean.is_near(4.0, 0.5)
   expect found.probabilities[1].map(row => likeliest_mode(row)) == [0, 0, 0, 0, 1, 1, 1, 1, 1, 1]
 }
+
+test "a glitch that suits a mode which a later label rules out doesn't blur the steps between" {
+  var rng = random.new(1)
+
+  // Modes 0 and 1 are sound. Mode 2 is broken for good, and has the widest spread.
+  forbidden = transitions([(2, 0), (2, 1)])
+  modes: List<Size> = [0, 0, 1, 1, 0, 2, 2]
+  labels = List.filled_by(modes.size, step => (Size(step), modes[step]))
+  known = [sequence([0.0, 0.1, 5.0, 5.1, 0.0, 20.0, 40.0], labels)]
+  model = fit(normal(), known, 3, edit rng, forbidden).model
+
+  glitch = each(9999.0, 4294967295.0)
+  found = model.estimate(normal(), [sequence([0.0, glitch, 0.0, 5.0, 5.0, 0.0], [(5, 0)])])
+  expect found.probabilities[0][2..].map(row => row[1].round_to(6)) == [0.0, 1.0, 1.0, 0.0]
+}
