@@ -1,5 +1,5 @@
 import random
-import ./all_paths { are_near }
+import ./all_paths { Exact, are_near }
 import ./chain { Topology, Transition }
 
 // Some transitions are forbidden, and some are nearly too rare for a float.
@@ -26,17 +26,23 @@ fn random_score(edit rng: random.Rng) -> F64 {
   }
 }
 
+fn random_labels(steps: Size, modes: Size, edit rng: random.Rng) -> Labels {
+  var labels = Labels()
+  for step in 0..steps {
+    if rng.chance(0.2) { labels[step] = rng.below(modes) }
+  }
+
+  labels
+}
+
 test "inference agrees with weighing every path" {
   var rng = random.new(1), possible = 0
   for _ in 0..3000 {
     chain = random_chain(edit rng)
     modes = chain.initial.size
     scores = List.filled_by(rng.below(7), _ => List.filled_by(modes, _ => random_score(edit rng)))
-    var labels = Labels(), counts = Counts.zero(modes)
-    for step in 0..scores.size {
-      if rng.chance(0.2) { labels[step] = rng.below(modes) }
-    }
-
+    labels = random_labels(scores.size, modes, edit rng)
+    var counts = Counts.zero(modes)
     exact = all_paths.weigh(chain.initial, chain.transitions, scores, labels) else {
       expect infer(chain, scores, labels, 0, edit counts) fails :impossible(_)
       continue
@@ -51,6 +57,48 @@ test "inference agrees with weighing every path" {
   }
 
   expect 2000 < possible < 2900
+}
+
+// Weighs the paths that have the best possible score at the outlier, since the others count for
+// nothing beside them. That score is left out, so that it can't round the rest away.
+fn weigh_around(chain: Chain, scores: [List<F64>], labels: Labels, outlier: Int) -> Exact? {
+  for level in scores[outlier].sorted().reversed() {
+    var plain = copy scores
+    plain[outlier] =
+      scores[outlier].map(score => if score == level { 0.0 } else { -F64.infinity() })
+    if all_paths.weigh(chain.initial, chain.transitions, plain, labels) is some(exact) {
+      return Exact { ..exact, log_likelihood: exact.log_likelihood + level }
+    }
+  }
+
+  none
+}
+
+test "one outlier blurs nothing, whichever modes it suits and however vast its scores are" {
+  var rng = random.new(1), overruled = 0
+  for _ in 0..3000 {
+    chain = random_chain(edit rng)
+    modes = chain.initial.size
+    var scores =
+      List.filled_by(1 + rng.below(6), _ => List.filled_by(modes, _ => random_score(edit rng)))
+    labels = random_labels(scores.size, modes, edit rng)
+    var counts = Counts.zero(modes)
+    outlier = rng.below(scores.size)
+    gap = 10.0.powi(6 + rng.below(40))
+    scores[outlier] = List.filled_by(modes, _ => -gap * F64(rng.below(3)))
+    exact = weigh_around(chain, scores, labels, outlier) else continue
+
+    found = infer(chain, scores, labels, 0, edit counts)
+    expect are_near(found.probabilities, exact.probabilities)
+    expect are_near(counts.transitions, exact.transitions)
+    rounding = 1e-9 + 1e-14 * exact.log_likelihood.abs()
+    expect found.log_likelihood.is_near(exact.log_likelihood, rounding)
+
+    suited = scores[outlier].find_max_by(score => score) else panic("there's always a mode")
+    if exact.probabilities[outlier][suited] == 0.0 { overruled += 1 }
+  }
+
+  expect overruled >= 300
 }
 
 fn one_way() -> Chain {
