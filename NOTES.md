@@ -4,10 +4,10 @@
 - **What's the typical stay of a mode that's left, if it's too long for a float?** Here, infinity,
   since none would break rule 8. It takes a chance of leaving under 1e-308, which a fit can have if
   its training is cut short.
-- **How exact is rule 5 when scores are vastly apart?** Here, as exact as the scores themselves. A
-  belief's logarithm is rounded to 16 digits, so two modes that trail a third by 1e17 or more can
-  come out as equally likely, whatever their chances. That only shows if the third can be reached
-  at that step, and a later label or score overrules it.
+- **How exact is rule 5 when two outliers in one sequence disagree?** Here, to 16 digits of their
+  scores. If one puts a mode ahead by 1e13 and a later, larger one overrules it, the other modes'
+  probabilities are off by 0.0003 at the steps between, and at 1e17 they come out equal. The
+  alternative is to keep two floats for each belief, which slows every fit.
 
 ## Rules that must always hold
 1. A transition that I forbid has a probability of exactly zero.

@@ -102,9 +102,9 @@ no data supports.
 - **Labels give the modes their numbers.** Without them, the order is whatever suits the forbidden
   transitions, and it can change with the random numbers.
 - **For missing observations,** use an optional type. Score none as 0, and skip it in `refit`.
-- **Score what's impossible as negative infinity,** and not as a number like -1e30. If later steps
-  force the model through a score that's over about 1e13 below the best, rounding blurs the
-  probabilities there.
+- **Score what's impossible as negative infinity,** and not as a number like -1e30. If two steps of
+  a sequence each favor a different mode by over about 1e13, and no path can have both, rounding
+  blurs the probabilities of all the steps between them.
 - **`likeliest_mode` looks at one step.** Where the model is unsure, its picks for two neighboring
   steps can be a forbidden pair, though no path that the model allows has both.
 - **Time** grows with the steps, starts and iterations, and with the square of the modes. On four
@@ -142,7 +142,8 @@ two programs use. They don't say that a request is ever accepted, or that a fit 
 
 ## What's only tested
 - The probabilities, likelihoods and expected transitions match those from weighing every path of
-  each sequence alone. That includes chances that are too small for a float.
+  each sequence alone. That includes chances that are too small for a float, and one outlier of any
+  size in a sequence.
 - On a million steps, the probabilities and the likelihood match the textbook algorithm's.
 - The modes that have a typical stay are those with half a departure or more, as found by weighing
   every path.

@@ -91,26 +91,27 @@ pub spec fn has_counted(
 // mode that can't be entered again may fall below the smallest float, and still turn out to be
 // right.
 fn forward(chain: Chain, edit rows: [List<F64>], labels: Labels, sequence: Size) -> F64 {
+  // A mode that's on no possible path mustn't be the likeliest. If an outlier put it far ahead, the
+  // differences among the other modes would be rounded away for as long as it led.
+  rule_out_unreachable(chain, edit rows, labels, sequence)
+  rule_out_doomed(chain, edit rows)
+
   var arrivals = Arrivals.new(chain.topology.mode_count), log_likelihood = 0.0
-  var log_chances = chain.initial.map(chance => chance.ln())
   for step in 0..rows.size {
     at = Position { sequence, step }
     edit row = rows[step]
-    if labels.get(step) is some(label) {
-      score = row[label]
-      row.fill(-F64.infinity())
-      row[label] = score
-    }
-
-    if step > 0 {
-      for mode in 0..log_chances.size { log_chances[mode] = arrivals.log_total(chain, mode) }
-    }
 
     // An outlier's scores can be so low that adding the chances to them would change nothing. So
-    // they're first made relative to the best score of a mode that can be reached.
-    if log_chances.has(-F64.infinity()) { rule_out_unreachable(edit row, log_chances) }
+    // they're first made relative to the best.
     log_likelihood += subtract_peak(edit row) else fail Problem.impossible(at)
-    for mode, log_chance in log_chances { row[mode] += log_chance }
+    for mode in 0..row.size {
+      row[mode] += if step == 0 {
+        chain.initial[mode].ln()
+      } else {
+        arrivals.log_total(chain, mode)
+      }
+    }
+
     log_likelihood += subtract_peak(edit row) else fail Problem.impossible(at)
     if not log_likelihood.is_finite() { fail Problem.overflow(at) }
     arrivals.leave_from(row)
@@ -119,11 +120,45 @@ fn forward(chain: Chain, edit rows: [List<F64>], labels: Labels, sequence: Size)
   if rows.is_empty() { 0.0 } else { log_likelihood + arrivals.beliefs.sum().ln() }
 }
 
-fn rule_out_unreachable(edit scores: [F64], log_chances: [F64]) {
-  for mode, log_chance in log_chances {
-    if log_chance == -F64.infinity() { scores[mode] = -F64.infinity() }
+// Scores a mode as impossible at each step where it breaks a label, or no path leads to it. Fails
+// at the first step that's left with no mode.
+fn rule_out_unreachable(chain: Chain, edit rows: [List<F64>], labels: Labels, sequence: Size) {
+  for step in 0..rows.size {
+    label = labels.get(step)
+    for mode in 0..rows[step].size {
+      is_reached = if step == 0 {
+        chain.initial[mode] > 0.0
+      } else {
+        is_linked(rows[step - 1], from => chain.transitions[from][mode])
+      }
+
+      if not is_reached or (label else mode) != mode { rows[step][mode] = -F64.infinity() }
+    }
+
+    if not rows[step].any(is_possible) { fail Problem.impossible(Position { sequence, step }) }
   }
 }
+
+// Scores a mode as impossible at each step where no path leads from it to the end of the sequence.
+fn rule_out_doomed(chain: Chain, edit rows: [List<F64>]) {
+  for next in reverse 1..rows.size {
+    for mode, chances in chain.transitions {
+      if not is_linked(rows[next], to => chances[to]) { rows[next - 1][mode] = -F64.infinity() }
+    }
+  }
+}
+
+// Says whether a transition has any chance, to or from a mode that's possible at a neighboring
+// step.
+fn is_linked(scores: [F64], chance: fn(Mode) -> F64) -> Bool {
+  for mode, score in scores {
+    if is_possible(score) and chance(mode) > 0.0 { return true }
+  }
+
+  false
+}
+
+fn is_possible(score: F64) -> Bool { score > -F64.infinity() }
 
 // This is `forward` in a form that a claim can call.
 internal fn log_beliefs_of(
