@@ -115,8 +115,8 @@ no data supports.
 These hold for every fit that `fit` or `compare` returns.
 - A forbidden transition's chance is exactly 0. If one names a mode beyond the largest count, you
   get no fit.
-- Every step has probabilities. A labeled step's are exactly 1 for its label and 0 for the other
-  modes. That goes for `estimate` too.
+- Every step has a probability for each mode. A labeled step's are exactly 1 for its label and 0
+  for the other modes. That goes for `estimate` too.
 - No transition is counted between sequences, in a fit or by `estimate`. Each count is exactly the
   sum of one term for each pair of neighboring steps within a sequence, so a mode that only has
   probability at first steps has a count of 0 from every mode. Unless you allow no iterations, the
@@ -127,8 +127,9 @@ These hold for every fit that `fit` or `compare` returns.
 - The rating says that every mode is used exactly when each is the likeliest at `min_steps` steps or
   more, by the fit's own probabilities. Its penalty is that of your `criterion`, for the number of
   steps and the model's free parameters.
-- If any start is rated as using every mode, the fit has the best penalized likelihood of those.
-  Otherwise no start is likelier than the fit.
+- `starts` and `failed_starts` together list as many starts as you asked for. If any is rated as
+  using every mode, the fit has the best penalized likelihood of those. Otherwise no start is
+  likelier than the fit.
 - `typical_stays()` has none for a mode exactly when the departures in the fit's `counts` come to
   less than one half. Adding up those departures, and a stay's length, are only tested.
 

@@ -55,6 +55,7 @@ pub fn fit<Observation: Owned + Copy, Parameters: Owned + Copy>(
   claim if succeeds { result.keeps_apart(family, sequences, options.stopping) }
   claim if succeeds { result.is_rated_fairly(family, options) }
   claim if succeeds { result.is_best_start() }
+  claim if succeeds { result.reports_all_starts(options) }
 
   check_forbidden(forbidden, mode_count)
   topology = Topology { mode_count, forbidden: Set.of(forbidden) }
@@ -90,6 +91,7 @@ pub fn compare<Observation: Owned + Copy, Parameters: Owned + Copy>(
         and each.keeps_apart(family, sequences, options.stopping)
         and each.is_rated_fairly(family, options)
         and each.is_best_start()
+        and each.reports_all_starts(options)
     }
   }
 

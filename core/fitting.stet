@@ -88,6 +88,11 @@ pub spec fn Fit.is_best_start(self) -> Bool {
   is_best and any start in @starts { identical(start, @rating) }
 }
 
+// No start is dropped silently, so the best of those that are listed is the best of them all.
+pub spec fn Fit.reports_all_starts(self, options: Options) -> Bool {
+  @starts.size + @failed_starts.size == options.starts
+}
+
 // This goes by the fit's probabilities, whatever its rating says.
 pub spec fn Fit.uses_every_mode(self, min_steps: Int) -> Bool {
   are_all_used(@probabilities, @model.modes.size, min_steps)
@@ -151,6 +156,7 @@ pub fn fit<Observation: Owned + Copy, Parameters: Owned + Copy>(
 
   claim if succeeds { result.is_rated_fairly(dataset.family, options) }
   claim if succeeds { result.is_best_start() }
+  claim if succeeds { result.reports_all_starts(options) }
 
   if dataset.observations.is_empty() { fail :no_steps }
   if topology.dead_end() is some(mode) { fail :dead_end(mode) }
@@ -167,7 +173,8 @@ pub fn fit<Observation: Owned + Copy, Parameters: Owned + Copy>(
   }
 
   var starts = List<Start<Parameters>>(), failed_starts = List<Problem>()
-  for outcome in outcomes {
+  for at, outcome in outcomes {
+    invariant starts.size + failed_starts.size == at
     invariant every start in starts { identical(start.trained.model.chain.topology, topology) }
     invariant every start in starts { start.is_sound(dataset, options) }
 

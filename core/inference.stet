@@ -34,6 +34,10 @@ internal fn infer(
   proved require is_square(counts.transitions, chain.topology.mode_count)
 
   claim if succeeds { result.probabilities.size == (old scores).size }
+  claim if succeeds {
+    every row in result.probabilities { row.size == chain.topology.mode_count }
+  }
+
   claim if succeeds { keeps_labels(result.probabilities, labels) }
   claim if succeeds {
     log_beliefs_of(chain, old scores, labels, sequence) is some(log_beliefs)

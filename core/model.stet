@@ -40,6 +40,7 @@ pub fn Model.estimate<Parameters: Owned, Observation: Owned>(
   sequences: [Sequence<Observation>],
 ) -> Estimate fails Problem {
   claim if succeeds { keeps_all_labels(result.probabilities, sequences) }
+  claim if succeeds { covers_all_modes(result.probabilities, @modes.size) }
   claim if succeeds { result.counts.initial.size == @modes.size }
   claim if succeeds {
     @counts_only_within(family, sequences, result.probabilities, result.counts)
@@ -152,6 +153,13 @@ pub spec fn keeps_all_labels<Observation: Owned>(
     rows.size == sequence.observations.size and every step, label in sequence.labels {
       step < rows.size and is_certain(rows[step], label)
     }
+  }
+}
+
+// Every row has one number for each mode.
+pub spec fn covers_all_modes(probabilities: [List<List<F64>>], mode_count: Int) -> Bool {
+  every rows in probabilities {
+    every row in rows { row.size == mode_count }
   }
 }
 
