@@ -1,6 +1,17 @@
 # Notes
 
 ## Open questions about the spec
+- **Should `estimate` allow a start or a switch that the training data never showed?** Here it
+  doesn't, since the chances are the likeliest ones for that data. After a fit to one log that
+  starts with no faults, a new log that starts with 30 can be called certainly sound on that day,
+  and labeling it as worn is refused. The alternative is a small least chance for all that isn't
+  forbidden.
+- **Is a mode really used if it's a copy of another?** Here it is, if it's the likeliest at some
+  step. Comparing 2 and 3 modes on constant data can recommend 2 that are alike, though with 1 among
+  the counts the penalty picks that. The alternative is to ask that a mode raise the likelihood.
+- **What if every mode gives one step a vast score, such as -1e30?** Here it's accepted, and it
+  rounds away the rest of the likelihood. Training then stops at once as converged, and the fewest
+  modes are recommended. The alternative is to refuse such a score.
 - **What's the typical stay of a mode that's left, if it's too long for a float?** Here, infinity,
   since none would break rule 8. It takes a chance of leaving under 1e-308, which a fit can have if
   its training is cut short.

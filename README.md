@@ -102,9 +102,13 @@ no data supports.
 - **Labels give the modes their numbers.** Without them, the order is whatever suits the forbidden
   transitions, and it can change with the random numbers.
 - **For missing observations,** use an optional type. Score none as 0, and skip it in `refit`.
-- **Score what's impossible as negative infinity,** and not as a number like -1e30. If two steps of
-  a sequence each favor a different mode by over about 1e13, and no path can have both, rounding
-  blurs the probabilities of all the steps between them.
+- **New sequences get the chances that were learned.** A mode that none of your sequences started in
+  has a starting chance at or near 0, so `estimate` can get a first step wrong, or refuse its label.
+  The same goes for a switch that never happened. Fit to sequences that show them all.
+- **Score what's impossible as negative infinity,** and not as a number like -1e30. A step that
+  scores that low in every mode swamps the likelihood, so training stops early and too few modes are
+  recommended. And if two steps each favor a different mode by over about 1e13, and no path can have
+  both, rounding blurs the probabilities of all the steps between them.
 - **`likeliest_mode` looks at one step.** Where the model is unsure, its picks for two neighboring
   steps can be a forbidden pair, though no path that the model allows has both.
 - **Time** grows with the steps, starts and iterations, and with the square of the modes. On four
