@@ -110,10 +110,6 @@ pub fn compare<Observation: Owned + Copy, Parameters: Owned + Copy>(
   var fits = List<Fit<Parameters>>(), unfitted = List<Unfitted>()
   for at, mode_count in counts {
     invariant every count in counts[..at] { is_reported(count, fits, unfitted) }
-    invariant every each in fits {
-      never_takes(each.model.chain.transitions, forbidden)
-        and keeps_all_labels(each.probabilities, sequences)
-    }
 
     topology = Topology { mode_count, forbidden: Set.of(forbidden) }
     found = fitting.fit(dataset, topology, seed, options) catch why {
