@@ -18,7 +18,7 @@
 - **How exact is rule 5 when two outliers in one sequence disagree?** Here, to 16 digits of their
   scores. If one puts a mode ahead by 1e13 and a later, larger one overrules it, the other modes'
   probabilities are off by 0.0003 at the steps between, and at 1e17 they come out equal. The
-  alternative is to keep two floats for each belief, which slows every fit.
+  alternative is to keep two floats for each belief, at some cost in time and memory.
 
 ## Rules that must always hold
 1. A transition that I forbid has a probability of exactly zero.
@@ -51,7 +51,8 @@
 - Among one count's starts, one that uses every mode beats one that doesn't, whatever their
   likelihoods. If none does, the likeliest is returned, and isn't recommended.
 - A start is set aside if `refit` returns none, a score is NaN or positive infinity, or the likelihood
-  is 0 or overflows. If all are, the fit fails with the first one's problem.
+  is 0 or overflows. If all are, the fit fails with the first one's problem. A failure that only
+  comes while a guess ignores the labels and the forbidden transitions doesn't count.
 - `compare` fails, with the largest count's problem, if no count could be fitted.
 - A fit that ran out of iterations is marked, and can still be recommended.
 - A mode whose probability is at most 2.2e-16 at every step keeps its last parameters.
