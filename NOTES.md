@@ -6,19 +6,6 @@
   starts with no faults, a new log that starts with 30 can be called certainly sound on that day,
   and labeling it as worn is refused. The alternative is a small least chance for all that isn't
   forbidden.
-- **Is a mode really used if it's a copy of another?** Here it is, if it's the likeliest at some
-  step. Comparing 2 and 3 modes on constant data can recommend 2 that are alike, though with 1 among
-  the counts the penalty picks that. The alternative is to ask that a mode raise the likelihood.
-- **What if every mode gives one step a vast score, such as -1e30?** Here it's accepted, and it
-  rounds away the rest of the likelihood. Training then stops at once as converged, and the fewest
-  modes are recommended. The alternative is to refuse such a score.
-- **What's the typical stay of a mode that's left, if it's too long for a float?** Here, infinity,
-  since none would break rule 8. It takes a chance of leaving under 1e-308, which a fit can have if
-  its training is cut short.
-- **How exact is rule 5 when two outliers in one sequence disagree?** Here, to 16 digits of their
-  scores. If one puts a mode ahead by 1e13 and a later, larger one overrules it, the other modes'
-  probabilities are off by 0.0003 at the steps between, and at 1e17 they come out equal. The
-  alternative is to keep two floats for each belief, at some cost in time and memory.
 
 ## Rules that must always hold
 1. A transition that I forbid has a probability of exactly zero.
@@ -27,7 +14,8 @@
 4. The recommended model has the best size-penalized likelihood among the fits that use every mode.
    If no fit does, nothing is recommended.
 5. The probabilities and the likelihood that I get are those of the model that I get, however long
-   or unlikely my sequences are.
+   or unlikely my sequences are. When two outliers in one sequence disagree, the probabilities are
+   exact to about 16 digits of their scores.
 6. If my refit function finds the best parameters for its weights, no iteration makes the fit worse.
 7. The same data and random numbers give me the same answer.
 8. A fit gives me a typical stay for a mode exactly when it expects at least half a departure from
@@ -37,6 +25,9 @@
 - A mode is used when it's the likeliest mode of at least one step, with a tie going to the lower
   number. `Options.min_steps` can ask for more steps. A mode that has some probability everywhere,
   but never the most, isn't used.
+- A mode that's a copy of another can count as used.
+- A step with a vast score in every mode, such as -1e30, is accepted.
+- A typical stay that's too long for a float is infinity.
 - The size penalty is BIC, with the number of steps as the sample size. AIC is an option.
 - Labels and forbidden transitions name modes by number, whatever the number of modes. A count
   that's too small for a label gets no fit, since the label would be lost. A forbidden transition

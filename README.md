@@ -105,10 +105,14 @@ no data supports.
 - **New sequences get the chances that were learned.** A mode that none of your sequences started in
   has a starting chance at or near 0, so `estimate` can get a first step wrong, or refuse its label.
   The same goes for a switch that never happened. Fit to sequences that show them all.
-- **Score what's impossible as negative infinity,** and not as a number like -1e30. A step that
-  scores that low in every mode swamps the likelihood, so training stops early and too few modes are
-  recommended. And if two steps each favor a different mode by over about 1e13, and no path can have
-  both, rounding blurs the probabilities of all the steps between them.
+- **Include 1 among the counts that you compare.** A mode that's a copy of another can count as used,
+  so comparing only 2 and 3 modes on constant data can recommend 2 that are alike.
+- **Score what's impossible as negative infinity,** and not as a number like -1e30. A step with a
+  vast score in every mode is accepted, but it swamps the likelihood, so training stops early and too
+  few modes are recommended.
+- **When two outliers in one sequence disagree,** the probabilities are exact to about 16 digits of
+  their scores. If each favors a different mode by about 1e13, and no path can have both, the steps
+  between them can be off by 0.0003. At 1e17, their modes can come out as equally likely.
 - **`likeliest_mode` looks at one step.** Where the model is unsure, its picks for two neighboring
   steps can be a forbidden pair, though no path that the model allows has both.
 - **Time** grows with the steps, starts and iterations, and with the square of the modes. On four

@@ -216,3 +216,25 @@ test "a glitch that suits a mode which a later label rules out doesn't blur the 
   found = model.estimate(normal(), [sequence([0.0, glitch, 0.0, 5.0, 5.0, 0.0], [(5, 0)])])
   expect found.probabilities[0][2..].map(row => row[1].round_to(6)) == [0.0, 1.0, 1.0, 0.0]
 }
+
+test "a copy of a mode can count as used, but loses to one mode" {
+  var rng = random.new(1)
+  constant = [sequence(List.filled(6, 3.0), [(0, 0), (5, 1)])]
+  copies = compare(normal(), constant, [2, 3], edit rng).recommended() else panic("none is used")
+  expect copies.model.modes.size == 2
+  expect copies.model.modes.all(mode => mode.mean.is_near(3.0, 1e-9))
+
+  unlabeled = [sequence(constant[0].observations)]
+  expect compare(normal(), unlabeled, [1, 2, 3], edit rng).recommended()?.model.modes.size == 1
+}
+
+fn score_with_glitch(mode: Normal, x: F64) -> F64 {
+  if x == 5.0 { -1e30 } else { normal().score(mode, x) }
+}
+
+test "a step with a vast score in every mode is accepted" {
+  var rng = random.new(1)
+  family = Family { ..normal(), score: score_with_glitch }
+  found = fit(family, [sequence([0.0, 1.0, 5.0, 9.0, 10.0])], 2, edit rng)
+  expect found.rating.log_likelihood == -1e30 and found.failed_starts == []
+}

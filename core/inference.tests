@@ -1,6 +1,7 @@
 import random
 import ./all_paths { Exact, are_near }
 import ./chain { Topology, Transition }
+import ./samples { transitions }
 
 // Some transitions are forbidden, and some are nearly too rare for a float.
 fn random_chain(edit rng: random.Rng) -> Chain {
@@ -99,6 +100,20 @@ test "one outlier blurs nothing, whichever modes it suits and however vast its s
   }
 
   expect overruled >= 300
+}
+
+test "two outliers that disagree leave the probabilities exact to about 16 digits of their scores" {
+  var counts = Counts.zero(3)
+  gap = 10.0.powi(each(6..=14))
+
+  // Mode 2 can be neither entered nor left. The first outlier suits it, and the second overrules
+  // it.
+  forbidden = Set.of(transitions([(0, 2), (1, 2), (2, 0), (2, 1)]))
+  chain = Chain.even(Topology { mode_count: 3, forbidden })
+  scores: List<List<F64>> = [[-gap, -gap, 0.0], [0.3.ln(), 0.7.ln(), 0.0], [0.0, 0.0, -2.0 * gap]]
+  found = infer(chain, scores, Map(), 0, edit counts)
+  expect found.probabilities[1][0].is_near(0.3, 1e-16 * gap)
+  expect found.probabilities[1][1].is_near(0.7, 1e-16 * gap)
 }
 
 fn one_way() -> Chain {
