@@ -1,5 +1,6 @@
-// A family and some simulated data, for the tests to share.
+// Two families and some simulated data, for the tests to share.
 
+import math
 import random
 import ./chain { Transition }
 import ./model { Family, Sequence }
@@ -29,6 +30,24 @@ pub fn normal(min_deviation: F64 = 0.05) -> Family<F64, Normal> {
 
 pub fn sequence(observations: [F64], labels: [(Size, Size)] = []) -> Sequence<F64> {
   Sequence { observations, labels: Map.of_pairs(labels) }
+}
+
+// These are the README's two functions, for the faults of each day.
+pub fn score_poisson(rate: F64, faults: Int) -> F64 {
+  F64(faults) * rate.ln() - rate - F64(faults + 1).ln_gamma()
+}
+
+fn refit_poisson(days: [Int], weights: [F64]) -> F64? {
+  total = math.sum_of_pairs(days, weights, (faults, weight) => F64(faults) * weight)
+  max(total / weights.sum(), 1e-9)
+}
+
+pub fn poisson() -> Family<Int, F64> {
+  Family { score: score_poisson, refit: refit_poisson, parameter_count: 1 }
+}
+
+pub fn log(faults: [Int], labels: [(Size, Size)] = []) -> Sequence<Int> {
+  Sequence { observations: faults, labels: Map.of_pairs(labels) }
 }
 
 pub fn transitions(pairs: [(Size, Size)]) -> List<Transition> {

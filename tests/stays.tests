@@ -1,24 +1,9 @@
 // Checks which modes a fit gives a typical stay, on fault counts with the README's two functions.
 
-import math
 import random
-import regimes { Family, Fit, Options, Sequence, Stopping, Transition }
+import regimes { Fit, Options, Sequence, Stopping, Transition }
 import /core/all_paths
-
-fn score(rate: F64, faults: Int) -> F64 {
-  F64(faults) * rate.ln() - rate - F64(faults + 1).ln_gamma()
-}
-
-fn refit(days: [Int], weights: [F64]) -> F64? {
-  total = math.sum_of_pairs(days, weights, (faults, weight) => F64(faults) * weight)
-  max(total / weights.sum(), 1e-9)
-}
-
-fn poisson() -> Family<Int, F64> { Family { score, refit, parameter_count: 1 } }
-
-fn log(faults: [Int], labels: [(Size, Size)] = []) -> Sequence<Int> {
-  Sequence { observations: faults, labels: Map.of_pairs(labels) }
-}
+import /core/samples { log, poisson, score_poisson }
 
 // Returns the stay of the mode with the lower rate, and then the other's.
 fn low_and_high_stays(fit: Fit<F64>) -> (F64?, F64?) {
@@ -98,7 +83,7 @@ fn log_of(days: [Day]) -> Sequence<Int> {
 fn weigh_departures(model: regimes.Model<F64>, logs: [Sequence<Int>]) -> List<F64> {
   var departures = List.filled(model.modes.size, 0.0)
   for one in logs {
-    scores = one.observations.map(faults => model.modes.map(rate => score(rate, faults)))
+    scores = one.observations.map(faults => model.modes.map(rate => score_poisson(rate, faults)))
     exact = all_paths.weigh(model.chain.initial, model.chain.transitions, scores, one.labels)
       else panic("the fitted model rules out its own data")
 
