@@ -34,6 +34,11 @@ pub data Fit<Parameters: Owned> {
   failed_starts: List<Problem>,
 }
 
+// Returns the model to estimate new sequences with.
+pub fn Fit.model_for_new_sequences<Parameters: Owned + Copy>(self) -> Model<Parameters> {
+  @model
+}
+
 // Lists the mean number of steps that a stay lasts in each mode. It's none if the data shows no
 // stay ending, which is when less than half a departure from the mode is expected.
 pub fn Fit.typical_stays(self) -> List<F64?> {
