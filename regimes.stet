@@ -50,6 +50,10 @@ pub fn fit<Observation: Owned + Copy, Parameters: Owned + Copy>(
   claim if succeeds { result.model.modes.size == mode_count }
   claim if succeeds { has_modes_for(mode_count, forbidden) }
   claim if succeeds { never_takes(result.model.chain.transitions, forbidden) }
+  claim if succeeds {
+    identical(result.model.chain.topology.forbidden, Set.of(forbidden))
+  }
+
   claim if succeeds { keeps_all_labels(result.probabilities, sequences) }
   claim if succeeds { result.matches_model(family, sequences) }
   claim if succeeds { result.keeps_apart(family, sequences, options.stopping) }
@@ -81,6 +85,7 @@ pub fn compare<Observation: Owned + Copy, Parameters: Owned + Copy>(
   claim if succeeds {
     every each in result.fits {
       never_takes(each.model.chain.transitions, forbidden)
+        and identical(each.model.chain.topology.forbidden, Set.of(forbidden))
         and keeps_all_labels(each.probabilities, sequences)
     }
   }

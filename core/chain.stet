@@ -82,6 +82,17 @@ pub type Chain {
     }
   }
 
+// These transitions have a chance of exactly 0. Every other one, and every start, has more.
+pub spec fn Chain.rules_out_only(self, forbidden: Set<Transition>) -> Bool {
+  @initial.size == @transitions.size
+    and every chance in @initial { chance > 0.0 }
+    and every from, row in @transitions {
+      every to, chance in row {
+        if forbidden.has(Transition { from, to }) { chance == 0.0 } else { chance > 0.0 }
+      }
+    }
+}
+
 // Returns the chain that makes the counts likeliest.
 internal fn Chain.from_counts(take topology: Topology, counts: Counts) -> Chain {
   claim identical(result.topology, old topology)

@@ -36,6 +36,10 @@ pub data Fit<Parameters: Owned> {
 
 // Returns the model to estimate new sequences with.
 pub fn Fit.model_for_new_sequences<Parameters: Owned + Copy>(self) -> Model<Parameters> {
+  claim identical(result.modes, @model.modes)
+  claim identical(result.chain.topology, @model.chain.topology)
+  claim result.chain.rules_out_only(@model.chain.topology.forbidden)
+
   @model
 }
 

@@ -1,9 +1,9 @@
 // Checks the model that a fit gives for new sequences, on fault counts with the README's functions.
 
 import random
-import regimes { Comparison, Fit, Position, Transition }
+import regimes { Comparison, Fit, Options, Position, Transition }
 import /core/all_paths { are_near }
-import /core/samples { log, poisson, transitions }
+import /core/samples { log, only_onward, poisson, transitions }
 
 // One machine is sound for four days, and then worn for two.
 fn fit_one_life(seed: u64, forbidden: [Transition] = []) -> Fit<F64> {
@@ -91,4 +91,43 @@ test "the README's recommended fit sees that a new machine is worn from its firs
 test "a forbidden transition takes nothing from a fit that lacks one of its modes" {
   chain = readme_comparison(each(1, 2, 3)).fits[0].model_for_new_sequences().chain
   expect chain.initial == [1.0] and chain.transitions == [[1.0]]
+}
+
+data Life { faults: List<Int>, modes: List<Size> }
+
+// A machine starts sound, and stays ten days on average in each of three stages.
+fn simulate_life(edit rng: random.Rng) -> Life {
+  var life = Life { faults: [], modes: [] }
+  for mode, rate in [1.0, 6.0, 15.0] {
+    loop {
+      life.faults.push(List.filled_by(200, _ => rng.chance(rate / 200.0)).count(is_hit => is_hit))
+      life.modes.push(mode)
+      if rng.chance(0.1) { break }
+    }
+  }
+
+  life
+}
+
+test "logs that are cut from the middle of other lives seldom get a wrong first day" {
+  var rng = random.new(each(1, 2, 3))
+  logs = List.filled_by(30, _ => log(simulate_life(edit rng).faults))
+  fit = regimes.fit(poisson(), logs, 3, edit rng, only_onward(3), Options { starts: 4 })
+  model = fit.model_for_new_sequences()
+
+  var tried = 0, wrong = 0, surely_wrong = 0
+  while tried < 300 {
+    life = simulate_life(edit rng)
+    if life.faults.size < 5 { continue }
+    day = rng.below(life.faults.size - 4)
+    first = model.estimate(poisson(), [log(life.faults[day..day + 5])]).probabilities[0][0]
+    mode = regimes.likeliest_mode(first)
+    tried += 1
+    if mode != life.modes[day] {
+      wrong += 1
+      if first[mode] > 0.99 { surely_wrong += 1 }
+    }
+  }
+
+  expect wrong <= 30 and surely_wrong <= 3
 }

@@ -85,3 +85,47 @@ test "a request is fitted just when it can be met, and the fit keeps the rules" 
   likeliest = fit.probabilities.flat_map(rows => rows.map(row => regimes.likeliest_mode(row)))
   expect fit.rating.uses_every_mode == (Set.of(likeliest).size == 3)
 }
+
+test "the model for new sequences follows its rule, and refuses only what's forbidden" (
+  runs: [[Step]],
+  pairs: [(SmallMode, SmallMode)],
+  seed: u32,
+  max_iterations: u8,
+) {
+  var rng = random.new(seed)
+  family = Family { score, refit, parameter_count: 2 }
+  sequences = runs.first_items(3).map(run => sequence_of(run.first_items(5)))
+  forbidden = pairs.first_items(3).map(((from, to)) => Transition { from, to })
+  options = Options { starts: 2, stopping: Stopping { max_iterations } }
+
+  // The test above checks which requests are refused.
+  found = regimes.compare(family, sequences, [1, 2, 3], edit rng, forbidden, options) catch _ {
+    return
+  }
+
+  all_starts = F64(sequences.count(sequence => not sequence.observations.is_empty()))
+  for fit in found.fits {
+    model = fit.model_for_new_sequences()
+    expect model.modes == fit.model.modes
+    modes = List.filled_by(model.modes.size, mode => Size(mode))
+    for from in modes {
+      start = (fit.counts.initial[from] + 1.0 / F64(modes.size)) / (all_starts + 1.0)
+      expect model.chain.initial[from].is_near(start, 1e-12)
+
+      counts = fit.counts.transitions[from]
+      allowed = modes.filter(to => not forbidden.has(Transition { from, to }))
+      for to in modes {
+        // With both observations missing, only the chances can rule these labels out.
+        move = [sequence_of([Step { symbol: none, label: from }, Step { symbol: none, label: to }])]
+        if allowed.has(to) {
+          chance = (counts[to] + 1.0 / F64(allowed.size)) / (counts.sum() + 1.0)
+          expect model.chain.transitions[from][to].is_near(chance, 1e-12)
+          expect model.estimate(family, move).log_likelihood.is_near((start * chance).ln(), 1e-9)
+        } else {
+          expect model.chain.transitions[from][to] == 0.0
+          expect model.estimate(family, move) fails :impossible(_)
+        }
+      }
+    }
+  }
+}
