@@ -1,14 +1,10 @@
 # Notes
 
 ## Open questions about the spec
-- **Should `estimate` allow a start or a switch that the training data never showed?** Here it
-  doesn't, since the chances are the likeliest ones for that data. After a fit to one log that
-  starts with no faults, a new log that starts with 30 can be called certainly sound on that day,
-  and labeling it as worn is refused. The alternative is a small least chance for all that isn't
-  forbidden.
+None.
 
 ## Rules that must always hold
-1. A transition that I forbid has a probability of exactly zero.
+1. A transition that I forbid has a probability of exactly zero, in the model for new sequences too.
 2. No transition is counted from the end of one of my sequences to the start of another.
 3. A step that I labeled keeps its label.
 4. The recommended model has the best size-penalized likelihood among the fits that use every mode.
@@ -20,6 +16,8 @@
 7. The same data and random numbers give me the same answer.
 8. A fit gives me a typical stay for a mode exactly when it expects at least half a departure from
    it in my sequences.
+9. In the model for new sequences, every start and every transition that I didn't forbid has a
+   chance above zero.
 
 ## Other rules
 - A mode is used when it's the likeliest mode of at least one step, with a tie going to the lower

@@ -41,6 +41,11 @@ fn main() {
     Console.print("rates: {fit.model.modes.map(rate => rate.round_to(1))}")
     Console.print("modes: {fit.probabilities[1].map(row => regimes.likeliest_mode(row))}")
     if fit.typical_stays()[0] is some(days) { Console.print("sound for {days.to_fixed(1)} days") }
+
+    // This machine's log begins in mid-life, as neither of the others did.
+    new_machine = Sequence { observations: [9, 8, 10] }
+    estimate = fit.model_for_new_sequences().estimate(family, [new_machine])
+    Console.print("new: {estimate.probabilities[0].map(row => regimes.likeliest_mode(row))}")
   }
 }
 ```
@@ -52,6 +57,7 @@ modes  parameters  log-likelihood  penalized  notes
 rates: [0.6, 7.7]
 modes: [0, 0, 0, 0, 1, 1, 1]
 sound for 5.0 days
+new: [1, 1, 1]
 ```
 demo/main.stet is a larger example, whose observations are records. Build it with
 `stet build demo/main.stet -o tmp/demo`.
@@ -61,7 +67,7 @@ demo/main.stet is a larger example, whose observations are records. Build it wit
 |-|-|
 | `fit(family, sequences, mode_count, edit rng, forbidden, options)` | Returns a `Fit`. The last two arguments are optional. |
 | `compare(family, sequences, mode_counts, edit rng, forbidden, options)` | Returns a `Comparison`, with its `fits`, the `recommended()` one and any `unfitted` counts. It prints as a table. |
-| `fit.model.estimate(family, sequences)` | Gives the probabilities and the likelihood of new sequences. |
+| `model.estimate(family, sequences)` | Gives the probabilities and the likelihood of some sequences. For new ones, use `fit.model_for_new_sequences()` as the model. |
 | `likeliest_mode(row)` | Picks the likeliest mode from one step's probabilities. |
 
 The first three fail with a `Problem` that says what's wrong, such as labels that need a forbidden
@@ -71,6 +77,7 @@ transition. Sequences, steps and modes are numbered from 0.
 |-|-|
 | `model.modes[mode]` | Your parameters for the mode. |
 | `model.chain.initial[mode]`, `model.chain.transitions[from][to]` | The chances of starting and of switching. `counts` has the evidence behind them. |
+| `model_for_new_sequences()` | A model with the same modes, which also allows for what your data never showed (see below). |
 | `probabilities[sequence][step][mode]` | The chance of the mode at that step, given the whole sequence. |
 | `typical_stays()[mode]` | The mean length of a stay, in steps, or none if the data shows no stay ending (see below). |
 | `rating` | The log-likelihood with and without the size penalty, and whether every mode is used. |
@@ -83,6 +90,25 @@ transition. Sequences, steps and modes are numbered from 0.
 | `criterion` | `:bic` | The size penalty. `:aic` usually favors more modes. |
 | `min_steps` | 1 | A mode counts as used if it's the likeliest one at this many steps. |
 
+## New sequences
+Estimate them with `fit.model_for_new_sequences()`. Every fit has one, alone or in a comparison, and
+it goes wherever `fit.model` does. It has the fit's modes, parameters and forbidden transitions. Its
+chances come from the fit's `counts`, as if one more sequence had started, and one more transition
+had been made from each mode:
+- With K modes, a mode's starting chance is (its starts + 1/K) / (all starts + 1).
+- With N transitions allowed from a mode, counting staying if it's allowed, each has the chance
+  (its count + 1/N) / (all counts from that mode + 1). A forbidden one has exactly 0.
+
+**A start or a switch that your data never showed gets a small chance by rule, and not by
+measurement.** That chance shrinks as the counts grow, however common the start or the switch is in
+your new sequences. So it takes a clear observation to overcome it, and it's still best to fit to
+sequences that begin as the new ones will.
+
+Use the fit's own `model` to describe the data that you fitted. It's the likeliest one for that data,
+and the fit's probabilities, counts, typical stays and rating come from it. It also suits new
+sequences if you know that they can only begin and switch as the old ones did. It gives anything else
+a chance at or near 0, so it can be sure of a wrong mode, or refuse a true label.
+
 ## Typical stays
 A mode's departures are its expected transitions to all the other modes, added over all your
 sequences, under the returned model. If they come to less than one half, the fit has no typical stay
@@ -92,8 +118,8 @@ that's too large for a float. This goes for each fit in a comparison too.
 None means that the data shows no stay ending, not that none ever can. A breakdown that's only seen
 on the last day of each log has none.
 
-`fit.model.chain.typical_stay(mode)` goes by the model's chances alone, so it can give a number that
-no data supports.
+`model.chain.typical_stay(mode)` goes by a model's chances alone, so it can give a number that no
+data supports. That goes for the model for new sequences too.
 
 ## Good to know
 - **Baum-Welch finds a local best.** If few of `fit.starts` are near `fit.rating`, raise `starts`.
@@ -102,9 +128,6 @@ no data supports.
 - **Labels give the modes their numbers.** Without them, the order is whatever suits the forbidden
   transitions, and it can change with the random numbers.
 - **For missing observations,** use an optional type. Score none as 0, and skip it in `refit`.
-- **New sequences get the chances that were learned.** A mode that none of your sequences started in
-  has a starting chance at or near 0, so `estimate` can get a first step wrong, or refuse its label.
-  The same goes for a switch that never happened. Fit to sequences that show them all.
 - **Include 1 among the counts that you compare.** A mode that's a copy of another can count as used,
   so comparing only 2 and 3 modes on constant data can recommend 2 that are alike.
 - **Score what's impossible as negative infinity,** and not as a number like -1e30. A step with a
@@ -123,6 +146,10 @@ no data supports.
 These hold for every fit that `fit` or `compare` returns.
 - A forbidden transition's chance is exactly 0. If one names a mode beyond the largest count, you
   get no fit.
+- The model for new sequences has the fit's parameters and forbidden transitions. Those transitions
+  have a chance of exactly 0 in it, and every other transition and every start has a chance above 0.
+  That rests on the fit's counts being in range, which is checked on every call. The size of each
+  chance is only tested.
 - Every step has a probability for each mode. A labeled step's are exactly 1 for its label and 0
   for the other modes. That goes for `estimate` too.
 - No transition is counted between sequences, in a fit or by `estimate`. Each count is exactly the
@@ -153,6 +180,8 @@ two programs use. They don't say that a request is ever accepted, or that a fit 
 - The probabilities, likelihoods and expected transitions match those from weighing every path of
   each sequence alone. That includes chances that are too small for a float, and one outlier of any
   size in a sequence.
+- The chances for new sequences follow the rule above, and labels that show any start or allowed
+  switch are accepted. Logs cut from the middle of simulated lives mostly get the right first mode.
 - On a million steps, the probabilities and the likelihood match the textbook algorithm's.
 - The modes that have a typical stay are those with half a departure or more, as found by weighing
   every path.
@@ -171,3 +200,5 @@ two programs use. They don't say that a request is ever accepted, or that a fit 
 ## What's checked as it runs
 Labels, forbidden transitions and the scores behind each estimate are checked on every call. So are
 indexes, and a mode count below 1, an empty list of counts or an option out of range is a panic.
+`model_for_new_sequences()` panics if you've changed one of a fit's `counts` to NaN, a negative
+number or more than any data could give.

@@ -111,6 +111,38 @@ internal fn Chain.even(topology: Topology) -> Chain {
   Chain.from_counts(topology, Counts.zero(topology.mode_count))
 }
 
+// Returns the chain that the counts would give if one more sequence had started, and one more
+// transition had been made from each mode. Each is shared evenly among what's allowed.
+internal fn Chain.smoothed(take topology: Topology, counts: Counts) -> Chain {
+  claim identical(result.topology, old topology)
+  claim result.rules_out_only(result.topology.forbidden)
+
+  size = topology.mode_count
+  initial = smoothed_shares(counts.initial[..size], List.filled(size, true))
+  transitions = List.filled_by(size, from => {
+    smoothed_shares(counts.transitions[from], List.filled_by(size, to => topology.allows(from, to)))
+  })
+
+  Chain { topology, initial, transitions }
+}
+
+fn smoothed_shares(counts: [F64], is_allowed: [Bool]) -> List<F64> {
+  require counts.size == is_allowed.size
+
+  // Counts add up to no more than the number of steps, so no data comes near this bound. It shows
+  // that a share can't round to 0.
+  require counts.all(count => count >= 0.0), 0.0 <= counts.sum() <= 1e18
+
+  claim result.size == is_allowed.size
+  claim every at, share in result {
+    if is_allowed[at] { share > 0.0 } else { share == 0.0 }
+  }
+
+  extra = 1.0 / F64(is_allowed.count(each => each))
+  total = counts.sum() + 1.0
+  List.filled_by(counts.size, at => if is_allowed[at] { (counts[at] + extra) / total } else { 0.0 })
+}
+
 // Divides a probability of 1 among the allowed choices, by their counts, or evenly if they have
 // none.
 fn shares(counts: [F64], is_allowed: [Bool]) -> List<F64> {

@@ -2,7 +2,7 @@
 
 import parallel
 import random
-import ./chain { Counts, Topology }
+import ./chain { Chain, Counts, Topology }
 import ./guessing
 import ./model { Family, Model, Sequence, check_labels, keeps_all_labels }
 import ./problem { Problem }
@@ -19,6 +19,7 @@ pub data Options {
 }
 
 pub data Fit<Parameters: Owned> {
+  // The likeliest model for the sequences that were fitted.
   model: Model<Parameters>,
   // `probabilities[sequence][step][mode]` is the chance of that mode, given the whole sequence.
   probabilities: List<List<List<F64>>>,
@@ -34,13 +35,15 @@ pub data Fit<Parameters: Owned> {
   failed_starts: List<Problem>,
 }
 
-// Returns the model to estimate new sequences with.
+// Returns the model to estimate new sequences with. The fit's own model all but rules out a start
+// or a switch that its data never showed, and this one gives each a small chance unless it's
+// forbidden.
 pub fn Fit.model_for_new_sequences<Parameters: Owned + Copy>(self) -> Model<Parameters> {
   claim identical(result.modes, @model.modes)
   claim identical(result.chain.topology, @model.chain.topology)
   claim result.chain.rules_out_only(@model.chain.topology.forbidden)
 
-  @model
+  Model { chain: Chain.smoothed(@model.chain.topology, @counts), modes: @model.modes }
 }
 
 // Lists the mean number of steps that a stay lasts in each mode. It's none if the data shows no

@@ -34,6 +34,7 @@ pub data Estimate {
 }
 
 // Estimates the mode at each step of some sequences, which the model needn't have been fitted to.
+// For new ones, the usual model is a fit's `model_for_new_sequences()`.
 pub fn Model.estimate<Parameters: Owned, Observation: Owned>(
   self,
   family: Family<Observation, Parameters>,

@@ -129,5 +129,7 @@ test "logs that are cut from the middle of other lives seldom get a wrong first 
     }
   }
 
-  expect wrong <= 30 and surely_wrong <= 3
+  // The stages overlap, so even with their true rates and stays, the rule gets 11% wrong, and is
+  // sure of a wrong mode in 0.8%. These limits are three standard deviations above that.
+  expect wrong <= 49 and surely_wrong <= 7
 }
