@@ -1,6 +1,6 @@
 import ./all_paths { are_near }
 import ./chain { Topology }
-import ./samples { Normal, normal, score_normal, sequence }
+import ./samples { Normal, log, normal, poisson, score_normal, sequence }
 
 fn low_and_high() -> Model<Normal> {
   counts = Counts { initial: [1.0, 3.0], transitions: [[9.0, 1.0], [3.0, 7.0]] }
@@ -38,6 +38,18 @@ test "no transition is counted where one sequence ends and the next begins" {
   sequences = [sequence([0.0, 0.0], [(0, 0), (1, 0)]), sequence([]), sequence([2.0], [(0, 1)])]
   counts = low_and_high().estimate(normal(), sequences).counts
   expect counts == Counts { initial: [1.0, 1.0], transitions: [[1.0, 0.0], [0.0, 0.0]] }
+}
+
+test "a start that's all but impossible is still found, if the observation demands it" {
+  counts = Counts { ..Counts.zero(2), initial: [1.0, 1e-200] }
+  model = Model<F64> {
+    chain: Chain.from_counts(Topology { mode_count: 2 }, counts),
+    modes: [1.0, 300.0],
+  }
+
+  found = model.estimate(poisson(), [log([300])])
+  expect are_near(found.probabilities[0], [[0.0, 1.0]])
+  expect found.log_likelihood.is_near(-464.2881, 1e-4)
 }
 
 test "a label needs a step and a mode" {
