@@ -178,8 +178,8 @@ two programs use. They don't say that a request is ever accepted, or that a fit 
 
 ## What's only tested
 - The probabilities, likelihoods and expected transitions match those from weighing every path of
-  each sequence alone. That includes chances that are too small for a float, and one outlier of any
-  size in a sequence.
+  each sequence alone. That includes starts and transitions whose chances are as small as a float
+  can be, paths whose chances are too small for one, and one outlier of any size in a sequence.
 - The chances for new sequences follow the rule above, and labels that show any start or allowed
   switch are accepted. Logs cut from the middle of simulated lives mostly get the right first mode.
 - On a million steps, the probabilities and the likelihood match the textbook algorithm's.

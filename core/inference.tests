@@ -36,6 +36,23 @@ fn random_labels(steps: Size, modes: Size, edit rng: random.Rng) -> Labels {
   labels
 }
 
+// Returns what weighing every path gives, or none if no path is possible.
+fn expect_agreement(chain: Chain, scores: [List<F64>], labels: Labels) -> Exact? {
+  modes = chain.initial.size
+  var counts = Counts.zero(modes)
+  exact = all_paths.weigh(chain.initial, chain.transitions, scores, labels) else {
+    expect infer(chain, scores, labels, 0, edit counts) fails :impossible(_)
+    return none
+  }
+
+  found = infer(chain, scores, labels, 0, edit counts)
+  expect found.log_likelihood.is_near(exact.log_likelihood, 1e-9)
+  expect are_near(found.probabilities, exact.probabilities)
+  expect are_near(counts.transitions, exact.transitions)
+  expect are_near([counts.initial], [exact.probabilities.first() else List.filled(modes, 0.0)])
+  exact
+}
+
 test "inference agrees with weighing every path" {
   var rng = random.new(1), possible = 0
   for _ in 0..3000 {
@@ -43,21 +60,52 @@ test "inference agrees with weighing every path" {
     modes = chain.initial.size
     scores = List.filled_by(rng.below(7), _ => List.filled_by(modes, _ => random_score(edit rng)))
     labels = random_labels(scores.size, modes, edit rng)
-    var counts = Counts.zero(modes)
-    exact = all_paths.weigh(chain.initial, chain.transitions, scores, labels) else {
-      expect infer(chain, scores, labels, 0, edit counts) fails :impossible(_)
-      continue
-    }
-
-    found = infer(chain, scores, labels, 0, edit counts)
-    expect found.log_likelihood.is_near(exact.log_likelihood, 1e-9)
-    expect are_near(found.probabilities, exact.probabilities)
-    expect are_near(counts.transitions, exact.transitions)
-    expect are_near([counts.initial], [exact.probabilities.first() else List.filled(modes, 0.0)])
-    possible += 1
+    if expect_agreement(chain, scores, labels) is not none { possible += 1 }
   }
 
   expect 2000 < possible < 2900
+}
+
+// One choice has nearly all of the chance, and each of the others has `rare` or none.
+fn lopsided(modes: Size, rare: F64, edit rng: random.Rng) -> List<F64> {
+  usual = rng.below(modes)
+  List.filled_by(modes, mode => if mode == usual {
+    1.0
+  } else if rng.chance(0.8) {
+    rare
+  } else {
+    0.0
+  })
+}
+
+test "a start or a transition counts for just its chance, down to the smallest float" {
+  var rng = random.new(1)
+  rare = each(1e-3, 1e-20, 1e-60, 1e-110, 1e-199, 1e-201, 1e-300, 1e-310, F64.from_bits(1))
+  var rare_starts = 0, rare_transitions = 0
+  for _ in 0..300 {
+    modes = 2 + rng.below(2)
+    counts = Counts {
+      initial: lopsided(modes, rare, edit rng),
+      transitions: List.filled_by(modes, _ => lopsided(modes, rare, edit rng)),
+    }
+
+    // A step's scores can fall short of making up for a rare chance, match it or outweigh it.
+    scores = List.filled_by(1 + rng.below(4), _ => {
+      List.filled_by(modes, _ => F64(rng.below(3)) * rare.ln() + rng.normal())
+    })
+
+    chain = Chain.from_counts(Topology { mode_count: modes }, counts)
+    exact =
+      expect_agreement(chain, scores, random_labels(scores.size, modes, edit rng)) else continue
+    for from in 0..modes {
+      if counts.initial[from] == rare and exact.probabilities[0][from] > 0.1 { rare_starts += 1 }
+      for to, count in exact.transitions[from] {
+        if counts.transitions[from][to] == rare and count > 0.1 { rare_transitions += 1 }
+      }
+    }
+  }
+
+  expect rare_starts >= 50 and rare_transitions >= 50
 }
 
 // Weighs the paths that have the best possible score at the outlier, since the others count for
