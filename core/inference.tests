@@ -209,3 +209,25 @@ test "scores that add up to infinity are refused" {
   scores = List.filled(2, List.filled(2, each(1e308, -1e308)))
   expect infer(one_way(), scores, Map(), 0, edit counts) fails :overflow(_)
 }
+
+test "however wild the scores are, the counts are numbers that add up to the steps" {
+  var rng = random.new(1), accepted = 0
+  for _ in 0..3000 {
+    chain = random_chain(edit rng)
+    modes = chain.initial.size
+    scores = List.filled_by(1 + rng.below(6), _ => {
+      List.filled_by(modes, _ => F64(rng.below(3) - 1) * [1e3, 1e17, 1e150, 1e308][rng.below(4)])
+    })
+
+    var counts = Counts.zero(modes)
+    _ = infer(chain, scores, random_labels(scores.size, modes, edit rng), 0, edit counts) catch _ {
+      continue
+    }
+
+    all = counts.initial + counts.transitions.flat_map(row => row)
+    expect all.all(count => count >= 0.0) and all.sum().is_near(F64(scores.size), 1e-9)
+    accepted += 1
+  }
+
+  expect accepted >= 1500
+}
