@@ -69,5 +69,11 @@ fn main() {
   transitions = fit.counts.transitions.sum(row => row.sum())
   if not transitions.is_near(F64(step_count - 1), 1e-5) { panic("it counted {transitions}") }
 
+  model = fit.model_for_new_sequences()
+  log_likelihood = model.estimate(family, sequences).log_likelihood
+  if not log_likelihood.is_near(textbook(model, xs).log_likelihood, 1e-5) {
+    panic("the model for new sequences gives a log-likelihood of {log_likelihood}")
+  }
+
   Console.print("{fit.model.modes}\n{fit.model.chain.transitions}\n{fit.starts}")
 }
