@@ -18,6 +18,17 @@ None.
    it in my sequences.
 9. In the model for new sequences, every start and every transition that I didn't forbid has a
    chance above zero.
+10. A watch's probabilities and log-likelihood are, up to rounding, what estimating the steps so far
+    gives for the last of them, however long or unlikely the sequence. After a wild reading, they're
+    exact to about 16 digits of its scores.
+11. Watching or looking ahead, whatever needs a forbidden transition has a chance of exactly zero.
+12. A watch refuses a step exactly when estimating the sequence so far would, with the same problem
+    and step, as sequence 0. The watch is then unchanged.
+13. A watch's memory and its time per step don't grow.
+14. Looking ahead, every chance is from 0 to 1, a forecast adds up to 1 within 1e-9, and rare things
+    keep their leading digits.
+15. A wait is at least 1. It's none exactly when there's any chance, however small, that no step in
+    its set ever comes.
 
 ## Other rules
 - A mode is used when it's the likeliest mode of at least one step, with a tie going to the lower
@@ -46,3 +57,6 @@ None.
 - A fit that ran out of iterations is marked, and can still be recommended.
 - A mode whose probability is at most 2.2e-16 at every step keeps its last parameters.
 - If a mode's expected transitions are all exactly 0, the allowed ones get equal chances.
+- A watch's overflow can name an earlier step than the one that's refused, as an estimate's does,
+  when the new step rules out every path whose likelihood still fitted in a float.
+- A set of modes with several that the model lacks is refused for the first of them.
