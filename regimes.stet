@@ -12,6 +12,7 @@ import ./core/model { keeps_all_labels }
 import ./core/problem
 import ./core/rating
 import ./core/training { Dataset }
+import ./core/watching
 
 pub type Topology = chain.Topology
 
@@ -34,6 +35,8 @@ pub type Model<Parameters: Owned> = model.Model<Parameters>
 pub type Chain = chain.Chain
 pub type Counts = chain.Counts
 pub type Estimate = model.Estimate
+pub type Watch<Observation, Parameters: Owned> = watching.Watch<Observation, Parameters>
+pub type Step = watching.Step
 pub type Rating = rating.Rating
 pub type Problem = problem.Problem
 pub type Position = problem.Position

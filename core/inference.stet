@@ -162,7 +162,7 @@ fn is_linked(scores: [F64], chance: fn(Mode) -> F64) -> Bool {
   false
 }
 
-fn is_possible(score: F64) -> Bool { score > -F64.infinity() }
+internal fn is_possible(score: F64) -> Bool { score > -F64.infinity() }
 
 // This is `forward` in a form that a claim can call.
 internal fn log_beliefs_of(
@@ -214,7 +214,7 @@ fn backward(chain: Chain, edit rows: [List<F64>], labels: Labels, edit counts: C
 }
 
 // Makes a row add up to 1. In a labeled row, all of the weight is already on the label.
-fn normalize(edit row: [F64], label: Mode?) {
+internal fn normalize(edit row: [F64], label: Mode?) {
   claim if label is some(mode) { is_certain(row, mode) }
 
   if label is some(mode) {
@@ -227,13 +227,20 @@ fn normalize(edit row: [F64], label: Mode?) {
 }
 
 // Subtracts the largest logarithm from them all and returns it, or none if all are logarithms of 0.
-fn subtract_peak(edit logarithms: [F64]) -> F64? {
+internal fn subtract_peak(edit logarithms: [F64]) -> F64? {
   claim identical(logarithms, less_peak(old logarithms))
 
   peak = try logarithms.max()
   if peak == -F64.infinity() { return none }
   for edit logarithm in logarithms { logarithm -= peak }
   peak
+}
+
+// Returns the logarithm of each mode's chance at the step after one with these log beliefs.
+internal fn log_arrivals(chain: Chain, log_beliefs: [F64]) -> List<F64> {
+  var arrivals = Arrivals.new(log_beliefs.size)
+  arrivals.leave_from(log_beliefs)
+  List.filled_by(log_beliefs.size, to => arrivals.log_total(chain, to))
 }
 
 // The ways of getting from one step's beliefs to a mode at the next step. `weights` has one for

@@ -197,11 +197,10 @@ fn score_steps<Observation, Parameters>(
   }
 
   rows = observations.map(observation => modes.map(mode => family.score(mode, observation)))
-  for step, row in rows {
-    if row.any(score => score.is_nan() or score == F64.infinity()) {
-      fail Problem.bad_score(Position { sequence, step })
-    }
-  }
-
+  for step, row in rows { check_scores(row, Position { sequence, step }) }
   rows
+}
+
+internal fn check_scores(row: [F64], at: Position) {
+  if row.any(score => score.is_nan() or score == F64.infinity()) { fail Problem.bad_score(at) }
 }

@@ -1,0 +1,71 @@
+// Follows one sequence as it happens. This is the forward half of inference, one step at a time.
+
+import ./chain { Mode }
+import ./inference { is_possible, log_arrivals, normalize, subtract_peak }
+import ./model { Model, check_scores }
+import ./problem { Position, Problem }
+
+// What a watch makes of one step, with no hindsight.
+pub data Step {
+  // `probabilities[mode]` is the chance of that mode, given the steps up to this one.
+  probabilities: List<F64>,
+  // This step's own part of the log-likelihood. A wild reading's is far below the usual.
+  log_likelihood: F64,
+}
+
+pub type Watch<Observation, Parameters: Owned> {
+  model: Model<Parameters>,
+  score: fn(Parameters, Observation) -> F64,
+  pub readonly steps: Size,
+  // The natural logarithm of the likelihood of the observations and labels so far.
+  pub readonly log_likelihood: F64,
+  pub readonly latest: Step?,
+  // The logarithm of each mode's chance at the next step. A chance can fall below the smallest
+  // float, and its mode still turn out to be right.
+  log_chances: List<F64>,
+}
+
+// Starts a watch on one sequence. `score` is a function like a Family's.
+pub fn Watch.new(
+  take model: Model<Parameters>,
+  take score: fn(Parameters, Observation) -> F64,
+) -> Watch<Observation, Parameters> {
+  log_chances = model.chain.initial.map(chance => chance.ln())
+  Watch { model, score, steps: 0, log_likelihood: 0.0, latest: none, log_chances }
+}
+
+// Takes the next step. If it's refused, the watch is unchanged.
+pub fn Watch.observe(edit self, observation: Observation, label: Mode? = none) fails Problem {
+  at = Position { sequence: 0, step: @steps }
+  if label is some(mode) and mode >= @model.modes.size { fail :label_without_mode(at) }
+  var row = @model.modes.map(mode => @score(mode, observation))
+  check_scores(row, at)
+
+  // A mode that's ruled out mustn't set the peak, or an outlier that suits it would blur the rest.
+  for mode, log_chance in @log_chances {
+    if not is_possible(log_chance) or (label else mode) != mode { row[mode] = -F64.infinity() }
+  }
+
+  own_part = weigh(edit row, @log_chances) else fail :impossible(at)
+  log_likelihood = @log_likelihood + own_part
+  if not log_likelihood.is_finite() { fail :overflow(at) }
+
+  var probabilities = row.map(logarithm => logarithm.exp())
+  normalize(edit probabilities, label)
+  @steps += 1
+  @log_likelihood = log_likelihood
+  @latest = Step { probabilities, log_likelihood: own_part }
+  @log_chances = log_arrivals(@model.chain, row)
+}
+
+// Turns a step's scores into the logarithms of its probabilities, and returns its part of the
+// log-likelihood, or none if no mode is left.
+fn weigh(edit row: [F64], log_chances: [F64]) -> F64? {
+  // The chances are added to relative scores, since an outlier's own would round them away.
+  best_score = try subtract_peak(edit row)
+  for mode, log_chance in log_chances { row[mode] += log_chance }
+  peak = try subtract_peak(edit row)
+  log_total = row.sum(logarithm => logarithm.exp()).ln()
+  for edit logarithm in row { logarithm -= log_total }
+  best_score + peak + log_total
+}

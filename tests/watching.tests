@@ -1,0 +1,77 @@
+// Watches fault counts as a user would, with the README's functions.
+
+import random
+import regimes { Fit, Model, Position, Step, Watch }
+import /core/samples { log, poisson, score_poisson, transitions }
+
+// A machine goes through three stages, and never skips one or goes back.
+fn wear_model(faults: [Int] = [1, 1, 1, 4, 4, 4, 4, 9]) -> Model<F64> {
+  var rng = random.new(1)
+  life = log(faults, [(0, 0), (1, 0), (2, 0), (3, 1), (4, 1), (5, 1), (6, 1), (7, 2)])
+  forbidden = transitions([(0, 2), (1, 0), (2, 0), (2, 1)])
+  regimes.fit(poisson(), [life], 3, edit rng, forbidden).model_for_new_sequences()
+}
+
+// One machine is sound for four days, and then worn for two.
+fn fit_one_life() -> Fit<F64> {
+  var rng = random.new(1)
+  life = log([1, 1, 1, 1, 30, 30], [(0, 0), (1, 0), (2, 0), (3, 0), (4, 1), (5, 1)])
+  regimes.fit(poisson(), [life], 2, edit rng)
+}
+
+fn latest(watch: Watch<Int, F64>) -> Step { watch.latest else panic("there's no step yet") }
+
+fn are_about(found: [F64], expected: [F64]) -> Bool {
+  found.size == expected.size and every at, x in found { x.is_near(expected[at], 1e-4) }
+}
+
+test "a watch gives each step's probabilities without hindsight" {
+  var watch = Watch(wear_model(), score_poisson)
+  expect watch.steps == 0 and watch.log_likelihood == 0.0 and watch.latest is none
+
+  watch.observe(1)
+  expect are_about(latest(watch).probabilities, [0.9519, 0.0474, 0.0007])
+  expect latest(watch).log_likelihood.is_near(-1.3562, 1e-4)
+  watch.observe(3)
+  expect are_about(latest(watch).probabilities, [0.3230, 0.6750, 0.0020])
+  expect latest(watch).log_likelihood.is_near(-2.1811, 1e-4)
+  watch.observe(6)
+  expect are_about(latest(watch).probabilities, [0.0013, 0.7676, 0.2311])
+  expect latest(watch).log_likelihood.is_near(-2.5185, 1e-4)
+  expect watch.steps == 3 and watch.log_likelihood.is_near(-6.0557, 1e-4)
+
+  hindsight = wear_model().estimate(poisson(), [log([1, 3, 6])])
+  expect are_about(hindsight.probabilities[0][1], [0.1579, 0.8398, 0.0022])
+}
+
+test "a label holds for its step, and a step that's refused changes nothing" {
+  var watch = Watch(wear_model(), score_poisson)
+  watch.observe(4, label: 1)
+  expect latest(watch).probabilities == [0.0, 1.0, 0.0]
+
+  at = Position { sequence: 0, step: 1 }
+  expect watch.observe(1, label: 0) fails :impossible(at)
+  expect watch.observe(1, label: 3) fails :label_without_mode(at)
+  expect watch.steps == 1 and watch.log_likelihood.is_near(-3.4246, 1e-4)
+  expect latest(watch).probabilities == [0.0, 1.0, 0.0]
+}
+
+test "a fit's own model refuses a start that its data never showed" {
+  var watch = Watch(fit_one_life().model, score_poisson)
+  expect watch.observe(30, label: 1) fails :impossible(Position { sequence: 0, step: 0 })
+  expect watch.latest is none
+}
+
+test "a copy goes on separately, and recovers from a wild reading" {
+  var watch = Watch(wear_model(), score_poisson)
+  watch.observe(1)
+  var trial = copy watch
+  trial.observe(400)
+  expect latest(trial).log_likelihood.is_near(-1134.8149, 1e-4)
+  expect latest(trial).probabilities[2] > 0.9999
+
+  for _ in 0..500 { trial.observe(1) }
+  expect are_about(latest(trial).probabilities, [0.8665, 0.1333, 0.0002])
+  expect trial.log_likelihood.is_near(-2738.2347, 1e-4)
+  expect watch.steps == 1 and are_about(latest(watch).probabilities, [0.9519, 0.0474, 0.0007])
+}
