@@ -36,17 +36,28 @@ pub fn Watch.new(
 
 // Takes the next step. If it's refused, the watch is unchanged.
 pub fn Watch.observe(edit self, observation: Observation, label: Mode? = none) fails Problem {
+  @advance(@model.modes.map(mode => @score(mode, observation)), label)
+}
+
+// Takes a step that has no observation, and so scores 0 in every mode.
+pub fn Watch.miss(edit self, label: Mode? = none) fails Problem {
+  @advance(List.filled(@model.modes.size, 0.0), label)
+}
+
+fn Watch.advance(edit self, take scores: List<F64>, label: Mode?) fails Problem {
   at = Position { sequence: 0, step: @steps }
   if label is some(mode) and mode >= @model.modes.size { fail :label_without_mode(at) }
-  var row = @model.modes.map(mode => @score(mode, observation))
-  check_scores(row, at)
+  check_scores(scores, at)
+  is_blank = label is none and scores.all(score => score == 0.0)
+  var row = take scores
 
   // A mode that's ruled out mustn't set the peak, or an outlier that suits it would blur the rest.
   for mode, log_chance in @log_chances {
     if not is_possible(log_chance) or (label else mode) != mode { row[mode] = -F64.infinity() }
   }
 
-  own_part = weigh(edit row, @log_chances) else fail :impossible(at)
+  var own_part = weigh(edit row, @log_chances) else fail :impossible(at)
+  if is_blank { own_part = 0.0 }  // The chances only add up to 1 within rounding.
   log_likelihood = @log_likelihood + own_part
   if not log_likelihood.is_finite() { fail :overflow(at) }
 

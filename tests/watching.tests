@@ -75,3 +75,30 @@ test "a copy goes on separately, and recovers from a wild reading" {
   expect trial.log_likelihood.is_near(-2738.2347, 1e-4)
   expect watch.steps == 1 and are_about(latest(watch).probabilities, [0.9519, 0.0474, 0.0007])
 }
+
+test "a missed step moves the chances on, and only a label makes it count" {
+  var watch = Watch(wear_model(), score_poisson)
+  watch.observe(4, label: 1)
+  watch.miss()
+  expect latest(watch).probabilities[0] == 0.0
+  expect are_about(latest(watch).probabilities, [0.0, 0.7, 0.3])
+  expect latest(watch).log_likelihood == 0.0
+
+  at = Position { sequence: 0, step: 2 }
+  expect watch.miss(label: 0) fails :impossible(at)
+  expect watch.miss(label: 3) fails :label_without_mode(at)
+  watch.miss(label: 2)
+  expect latest(watch).probabilities == [0.0, 0.0, 1.0]
+  expect latest(watch).log_likelihood.is_near(-0.6733, 1e-4)
+  expect watch.steps == 3 and watch.log_likelihood.is_near(-4.0980, 1e-4)
+}
+
+fn score_if_read(rate: F64, faults: Int?) -> F64 { score_poisson(rate, faults else return -7.0) }
+
+test "an observation of none is scored, and a missed step isn't" {
+  var watch = Watch(wear_model(), score_if_read)
+  for _ in 0..100 { watch.miss() }
+  expect watch.log_likelihood == 0.0
+  watch.observe(none)
+  expect watch.log_likelihood.is_near(-7.0, 1e-9)
+}
