@@ -1,31 +1,7 @@
 import random
 import ./all_paths { Exact, are_near }
 import ./chain { Topology, Transition }
-import ./samples { transitions }
-
-// Some transitions are forbidden, and some are nearly too rare for a float.
-fn random_chain(edit rng: random.Rng) -> Chain {
-  var topology = Topology { mode_count: 1 + rng.below(3) }
-  var counts = Counts.zero(topology.mode_count)
-  for from in 0..topology.mode_count {
-    counts.initial[from] = if rng.chance(0.2) { 0.0 } else { rng.float() }
-    open = rng.below(topology.mode_count)
-    for to in 0..topology.mode_count {
-      counts.transitions[from][to] = if rng.chance(0.1) { 1e-310 } else { rng.float() }
-      if to != open and rng.chance(0.4) { topology.forbidden.add(Transition { from, to }) }
-    }
-  }
-
-  Chain.from_counts(topology, counts)
-}
-
-fn random_score(edit rng: random.Rng) -> F64 {
-  match rng.below(12) {
-    0 => -F64.infinity()
-    1..=3 => 1000.0 * rng.normal()
-    else => rng.normal()
-  }
-}
+import ./samples { random_chain, random_score, transitions }
 
 fn random_labels(steps: Size, modes: Size, edit rng: random.Rng) -> Labels {
   var labels = Labels()

@@ -2,8 +2,8 @@
 
 import math
 import random
-import ./chain { Transition }
-import ./model { Family, Sequence }
+import ./chain { Chain, Counts, Topology, Transition }
+import ./model { Family, Model, Sequence }
 
 pub data Normal { mean: F64, deviation: F64 = 1.0 }
 
@@ -79,3 +79,34 @@ pub fn only_onward(mode_count: Size) -> List<Transition> {
     })
     .filter(move => not (0 <= move.to - move.from <= 1))
 }
+
+// Some transitions are forbidden, and some are nearly too rare for a float.
+pub fn random_chain(edit rng: random.Rng) -> Chain {
+  var topology = Topology { mode_count: 1 + rng.below(3) }
+  var counts = Counts.zero(topology.mode_count)
+  for from in 0..topology.mode_count {
+    counts.initial[from] = if rng.chance(0.2) { 0.0 } else { rng.float() }
+    open = rng.below(topology.mode_count)
+    for to in 0..topology.mode_count {
+      counts.transitions[from][to] = if rng.chance(0.1) { 1e-310 } else { rng.float() }
+      if to != open and rng.chance(0.4) { topology.forbidden.add(Transition { from, to }) }
+    }
+  }
+
+  Chain.from_counts(topology, counts)
+}
+
+pub fn random_score(edit rng: random.Rng) -> F64 {
+  match rng.below(12) {
+    0 => -F64.infinity()
+    1..=3 => 1000.0 * rng.normal()
+    else => rng.normal()
+  }
+}
+
+// Each mode's parameter is its number, so that an observation can just list its scores.
+pub fn numbered(chain: Chain) -> Model<Int> {
+  Model { chain, modes: List.filled_by(chain.initial.size, mode => mode) }
+}
+
+pub fn listed_score(mode: Int, scores: List<F64>) -> F64 { scores[mode] }
