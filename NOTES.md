@@ -1,7 +1,10 @@
 # Notes
 
 ## Open questions about the spec
-None.
+- Can a watch accept a step that an estimate refuses as an overflow, when the log-likelihood does fit
+  in a float? It does, against rule 12, in two corners where only the estimate's running total
+  overflows: with scores above about +1e290, which no density has, and when the log-likelihood is
+  the lowest float to 16 digits. There an estimate's sums depend on hindsight, which a watch lacks.
 
 ## Rules that must always hold
 1. A transition that I forbid has a probability of exactly zero, in the model for new sequences too.

@@ -1,9 +1,10 @@
 // Follows one sequence as it happens. This is the forward half of inference, one step at a time.
 
 import ./chain { Mode }
-import ./inference { is_possible, log_arrivals, normalize, subtract_peak }
+import ./inference { log_arrivals, normalize, subtract_peak }
 import ./model { Model, check_scores }
 import ./problem { Position, Problem }
+import ./trail { Trail, best_into }
 
 // What a watch makes of one step, with no hindsight.
 pub data Step {
@@ -23,6 +24,8 @@ pub type Watch<Observation, Parameters: Owned> {
   // The logarithm of each mode's chance at the next step. A chance can fall below the smallest
   // float, and its mode still turn out to be right.
   log_chances: List<F64>,
+  // The best trail to each mode at the next step, or none if no path leads there.
+  trails: List<Trail?>,
 }
 
 // Starts a watch on one sequence. `score` is a function like a Family's.
@@ -31,7 +34,9 @@ pub fn Watch.new(
   take score: fn(Parameters, Observation) -> F64,
 ) -> Watch<Observation, Parameters> {
   log_chances = model.chain.initial.map(chance => chance.ln())
-  Watch { model, score, steps: 0, log_likelihood: 0.0, latest: none, log_chances }
+  trails: List<Trail?> =
+    model.chain.initial.map(chance => if chance > 0.0 { Trail {} } else { none })
+  Watch { model, score, steps: 0, log_likelihood: 0.0, latest: none, log_chances, trails }
 }
 
 // Takes the next step. If it's refused, the watch is unchanged.
@@ -44,22 +49,40 @@ pub fn Watch.miss(edit self, label: Mode? = none) fails Problem {
   @advance(List.filled(@model.modes.size, 0.0), label)
 }
 
-fn Watch.advance(edit self, take scores: List<F64>, label: Mode?) fails Problem {
+fn Watch.advance(edit self, scores: [F64], label: Mode?) fails Problem {
   at = Position { sequence: 0, step: @steps }
   if label is some(mode) and mode >= @model.modes.size { fail :label_without_mode(at) }
   check_scores(scores, at)
-  is_blank = label is none and scores.all(score => score == 0.0)
-  var row = take scores
+
+  trails = List.filled_by(scores.size, mode => {
+    if (label else mode) == mode { (try @trails[mode]).extended(scores[mode]) } else { none }
+  })
+
+  best = trails.filter_map(trail => trail).max() else fail :impossible(at)
 
   // A mode that's ruled out mustn't set the peak, or an outlier that suits it would blur the rest.
-  for mode, log_chance in @log_chances {
-    if not is_possible(log_chance) or (label else mode) != mode { row[mode] = -F64.infinity() }
+  var row = List.filled_by(scores.size, mode => if trails[mode] is none {
+    -F64.infinity()
+  } else {
+    scores[mode]
+  })
+
+  var own_part = weigh(edit row, @log_chances)
+
+  // A step that says nothing counts for exactly 0, though the chances' sum is rounded.
+  if label is none and scores.all(score => score == 0.0) { own_part = 0.0 }
+  var log_likelihood = @log_likelihood + own_part
+  if not log_likelihood.is_finite() {
+    // Perhaps only a gap between two modes overflowed. Beside such scores, chances are nothing.
+    row = trails.map(trail => trail?.score else -F64.infinity())
+    log_likelihood = weigh(edit row, List.filled(row.size, 0.0))
+    own_part = log_likelihood - @log_likelihood
   }
 
-  var own_part = weigh(edit row, @log_chances) else fail :impossible(at)
-  if is_blank { own_part = 0.0 }  // The chances only add up to 1 within rounding.
-  log_likelihood = @log_likelihood + own_part
-  if not log_likelihood.is_finite() { fail :overflow(at) }
+  // An estimate names the step by which all of the paths that are left had overflowed.
+  if not log_likelihood.is_finite() {
+    fail :overflow(Position { ..at, step: min(best.steps, @steps) })
+  }
 
   var probabilities = row.map(logarithm => logarithm.exp())
   normalize(edit probabilities, label)
@@ -67,15 +90,16 @@ fn Watch.advance(edit self, take scores: List<F64>, label: Mode?) fails Problem 
   @log_likelihood = log_likelihood
   @latest = Step { probabilities, log_likelihood: own_part }
   @log_chances = log_arrivals(@model.chain, row)
+  @trails = List.filled_by(trails.size, to => best_into(@model.chain, trails, to))
 }
 
 // Turns a step's scores into the logarithms of its probabilities, and returns its part of the
-// log-likelihood, or none if no mode is left.
-fn weigh(edit row: [F64], log_chances: [F64]) -> F64? {
+// log-likelihood. That isn't finite if the logarithms overflowed.
+fn weigh(edit row: [F64], log_chances: [F64]) -> F64 {
   // The chances are added to relative scores, since an outlier's own would round them away.
-  best_score = try subtract_peak(edit row)
+  best_score = subtract_peak(edit row) else return -F64.infinity()
   for mode, log_chance in log_chances { row[mode] += log_chance }
-  peak = try subtract_peak(edit row)
+  peak = subtract_peak(edit row) else return -F64.infinity()
   log_total = row.sum(logarithm => logarithm.exp()).ln()
   for edit logarithm in row { logarithm -= log_total }
   best_score + peak + log_total

@@ -6,6 +6,14 @@ import ./samples { listed_score, numbered, random_chain, random_score, transitio
 
 fn never_refit(_observations: [List<F64>], _weights: [F64]) -> Int? { none }
 
+// Says whether a step would take the log-likelihood to exactly the lowest float. Whether an
+// estimate overflows there depends on its rounding.
+fn is_on_the_brink(watch: Watch<List<F64>, Int>, scores: List<F64>, label: Mode?) -> Bool {
+  var trial = copy watch
+  trial.observe(scores, label) catch _ { return false }
+  trial.log_likelihood == F64.min_value()
+}
+
 // Watches a dozen steps, and after each one estimates all that were accepted and the new one.
 // Returns the refusals.
 fn expect_agreement(edit rng: random.Rng, draw: fn(edit random.Rng) -> F64) -> List<Problem> {
@@ -24,6 +32,7 @@ fn expect_agreement(edit rng: random.Rng, draw: fn(edit random.Rng) -> F64) -> L
 
     before = copy watch
     estimate = model.estimate(family, [tried]) catch why {
+      if why is :overflow(_) and is_on_the_brink(watch, scores, label) { break }
       expect watch.observe(scores, label) fails why
       if is_missed { expect watch.miss(label) fails why }
       expect watch.steps == before.steps and watch.latest == before.latest
@@ -113,4 +122,67 @@ test "scores that add up to infinity are refused" {
   watch.observe(scores)
   expect watch.observe(scores) fails :overflow(Position { sequence: 0, step: 1 })
   expect watch.miss() succeeds
+}
+
+test "an overflow is refused at the step that an estimate names, even if that's an earlier one" {
+  var watch = Watch(isolated(3), listed_score)
+  lowest = F64.min_value()
+  watch.observe([0.0, lowest, lowest])
+  watch.observe([0.0, lowest, 0.0])
+  watch.observe([0.0, 0.0, lowest])
+  watch.miss()
+  expect watch.miss(label: 1) fails :overflow(Position { sequence: 0, step: 1 })
+  expect watch.observe([-F64.infinity(), 0.0, 0.0]) fails :overflow(Position {
+    sequence: 0,
+    step: 2,
+  })
+
+  expect watch.miss(label: 0) succeeds
+}
+
+test "scores near the lowest float are refused just as an estimate refuses them" {
+  var rng = random.new(1), overflows = 0
+  for _ in 0..1000 {
+    refusals = expect_agreement(edit rng, (edit source) => match source.below(8) {
+      0 => F64.min_value()
+      1 | 2 => F64.min_value() * source.float()
+      else => random_score(edit source)
+    })
+
+    overflows += refusals.count(why => why is :overflow(_))
+  }
+
+  expect overflows >= 500
+}
+
+test "a gap between two modes that's too wide for a float refuses nothing" {
+  var watch = Watch(isolated(2), listed_score)
+  (high, low) = each((1e308, -1e308), (-5.220054270048694e307, F64.min_value()))
+  watch.observe([high, low])
+  watch.miss(label: 1)
+  expect watch.log_likelihood == low and watch.latest?.probabilities == [0.0, 1.0]
+}
+
+test "whatever an estimate accepts, a watch does, even with scores near the highest float" {
+  var rng = random.new(1), accepted = 0
+  family = Family { score: listed_score, refit: never_refit, parameter_count: 0 }
+  for _ in 0..1000 {
+    model = numbered(random_chain(edit rng))
+    var watch = Watch(model, listed_score), sequence = Sequence<List<F64>> { observations: [] }
+    for _ in 0..8 {
+      scores = model.modes.map(_ => if rng.chance(0.2) {
+        F64.max_value() * (2.0 * rng.float() - 1.0)
+      } else {
+        random_score(edit rng)
+      })
+
+      sequence.observations.push(scores)
+      _ = model.estimate(family, [sequence]) catch _ { break }
+      watch.observe(scores)
+      expect watch.latest is some(step) and step.probabilities.sum().is_near(1.0, 1e-9)
+      accepted += 1
+    }
+  }
+
+  expect accepted >= 3000
 }
