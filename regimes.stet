@@ -8,6 +8,7 @@ import ./core/chain
 import ./core/comparison
 import ./core/fitting
 import ./core/inference
+import ./core/looking_ahead
 import ./core/model { keeps_all_labels }
 import ./core/problem
 import ./core/rating
@@ -26,6 +27,7 @@ pub type Family<Observation, Parameters> = model.Family<Observation, Parameters>
 pub type Options = fitting.Options
 pub type Stopping = training.Stopping
 pub type Criterion = rating.Criterion
+pub type Horizon = looking_ahead.Horizon
 
 // What you get.
 pub type Comparison<Parameters: Owned> = comparison.Comparison<Parameters>

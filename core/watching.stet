@@ -2,6 +2,7 @@
 
 import ./chain { Mode }
 import ./inference { log_arrivals, normalize, subtract_peak }
+import ./looking_ahead { Horizon }
 import ./model { Model, check_scores }
 import ./problem { Position, Problem }
 import ./trail { Trail, best_into }
@@ -48,6 +49,13 @@ pub fn Watch.observe(edit self, observation: Observation, label: Mode? = none) f
 pub fn Watch.miss(edit self, label: Mode? = none) fails Problem {
   @advance(List.filled(@model.modes.size, 0.0), label)
 }
+
+// Returns each mode's chance at exactly this many steps ahead. The next step is 1 ahead.
+pub fn Watch.forecast(self, horizon: Horizon) -> List<F64> {
+  looking_ahead.forecast(@next_chances(), @model.chain.transitions, horizon)
+}
+
+fn Watch.next_chances(self) -> List<F64> { @log_chances.map(logarithm => logarithm.exp()) }
 
 fn Watch.advance(edit self, scores: [F64], label: Mode?) fails Problem {
   at = Position { sequence: 0, step: @steps }

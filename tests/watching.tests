@@ -102,3 +102,29 @@ test "an observation of none is scored, and a missed step isn't" {
   watch.observe(none)
   expect watch.log_likelihood.is_near(-7.0, 1e-9)
 }
+
+fn watching(model: Model<F64>, faults: [Int], label: Size? = none) -> Watch<Int, F64> {
+  var watch = Watch(model, score_poisson)
+  for each in faults { watch.observe(each, label) }
+  watch
+}
+
+test "a forecast starts from the latest step" {
+  watch = watching(wear_model(), [1, 3, 6])
+  expect are_about(watch.forecast(1), [0.0008, 0.5378, 0.4614])
+  expect are_about(watch.forecast(5), [0.0001, 0.1295, 0.8704])
+}
+
+test "a forecast has the starting chances before any step, and nothing that's forbidden after" {
+  expect are_about(watching(wear_model(), []).forecast(1), [2.0 / 3.0, 1.0 / 6.0, 1.0 / 6.0])
+  next = watching(wear_model(), [1], label: 0).forecast(1)
+  expect are_about(next, [0.625, 0.375, 0.0]) and next[2] == 0.0
+  expect watching(wear_model(), [4], label: 1).forecast(1_000_000_000)[0] == 0.0
+}
+
+test "a far forecast has the chances of the long run" {
+  watch = watching(fit_one_life().model_for_new_sequences(), [1], label: 0)
+  expect watch.forecast(3)[1].is_near(0.49575, 1e-4)
+  far = watch.forecast(1_000_000_000)
+  expect far[0].is_near(5.0 / 11.0, 1e-9) and far[1].is_near(6.0 / 11.0, 1e-9)
+}
