@@ -61,3 +61,26 @@ test "a cycle is still in step after a billion" {
   horizon = 1_000_000_000 + each(0..3)
   expect forecast([1.0, 0.0, 0.0], cycle, horizon)[(horizon - 1) % 3] == 1.0
 }
+
+fn random_targets(mode_count: Size, edit rng: random.Rng) -> List<Bool> {
+  surely = rng.below(mode_count)
+  List.filled_by(mode_count, mode => mode == surely or rng.chance(0.2))
+}
+
+test "a risk agrees with adding up the first visits, one step at a time" {
+  var rng = random.new(1)
+  for _ in 0..300 {
+    chain = uneven_chain(edit rng, 1 + rng.below(5), 1e-200)
+    is_target = random_targets(chain.initial.size, edit rng)
+    var unvisited = copy chain.initial, exact = 0.0
+    for horizon in 1..=20 {
+      for mode in 0..is_target.size {
+        if is_target[mode] { exact += replace(edit unvisited[mode], 0.0) }
+      }
+
+      found = risk(chain.initial, chain.transitions, is_target, horizon)
+      expect is_close(found, exact) and 0.0 <= found <= 1.0
+      unvisited = one_step_on(unvisited, chain.transitions)
+    }
+  }
+}

@@ -15,6 +15,8 @@ pub type Problem =
   | no_steps
   | transition_without_mode(Transition)
   | dead_end(Mode)
+  | empty_set
+  | set_without_mode(Int)
 
 Position is Shown {
   fn text(self) -> Text { "step {@step} of sequence {@sequence}" }
@@ -33,6 +35,8 @@ Problem is Shown {
       :transition_without_mode(Transition { from, to }) =>
         "there are too few modes to forbid the transition from {from} to {to}"
       :dead_end(mode) => "every transition from mode {mode} is forbidden, even to itself"
+      :empty_set => "the set of modes is empty"
+      :set_without_mode(mode) => "the set has mode {mode}, which the model lacks"
     }
   }
 }

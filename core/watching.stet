@@ -2,7 +2,7 @@
 
 import ./chain { Mode }
 import ./inference { log_arrivals, normalize, subtract_peak }
-import ./looking_ahead { Horizon }
+import ./looking_ahead { Horizon, members }
 import ./model { Model, check_scores }
 import ./problem { Position, Problem }
 import ./trail { Trail, best_into }
@@ -53,6 +53,12 @@ pub fn Watch.miss(edit self, label: Mode? = none) fails Problem {
 // Returns each mode's chance at exactly this many steps ahead. The next step is 1 ahead.
 pub fn Watch.forecast(self, horizon: Horizon) -> List<F64> {
   looking_ahead.forecast(@next_chances(), @model.chain.transitions, horizon)
+}
+
+// Returns the chance that at least one of the next `horizon` steps is in one of these modes.
+pub fn Watch.risk(self, modes: [Int], horizon: Horizon) -> F64 fails Problem {
+  is_target = members(modes, @model.modes.size)
+  looking_ahead.risk(@next_chances(), @model.chain.transitions, is_target, horizon)
 }
 
 fn Watch.next_chances(self) -> List<F64> { @log_chances.map(logarithm => logarithm.exp()) }

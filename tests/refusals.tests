@@ -76,6 +76,8 @@ test "each problem says what's wrong" {
     :no_steps,
     :transition_without_mode(Transition { from: 3, to: 4 }),
     :dead_end(3),
+    :empty_set,
+    :set_without_mode(3),
   ]
 
   expect problems.map(problem => "{problem}").join("\n") == """
@@ -88,5 +90,7 @@ test "each problem says what's wrong" {
     the sequences have no observations
     there are too few modes to forbid the transition from 3 to 4
     every transition from mode 3 is forbidden, even to itself
+    the set of modes is empty
+    the set has mode 3, which the model lacks
     """
 }

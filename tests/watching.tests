@@ -128,3 +128,33 @@ test "a far forecast has the chances of the long run" {
   far = watch.forecast(1_000_000_000)
   expect far[0].is_near(5.0 / 11.0, 1e-9) and far[1].is_near(6.0 / 11.0, 1e-9)
 }
+
+test "a risk counts a visit that has ended, and not the latest step" {
+  watch = watching(wear_model(), [1, 3, 6])
+  expect watch.risk([2], 5).is_near(0.8704, 1e-4)
+  expect watch.risk([1], 5).is_near(0.5385, 1e-4)
+
+  sound = watching(fit_one_life().model_for_new_sequences(), [1], label: 0)
+  expect sound.risk([1], 3).is_near(0.657, 1e-4)
+  expect sound.risk([1], 1_000_000_000) == 1.0
+}
+
+test "a risk that needs a forbidden transition is exactly 0" {
+  watch = watching(wear_model(), [1], label: 0)
+  expect watch.risk([2], 1) == 0.0
+  expect watch.risk([2], 2).is_near(0.1125, 1e-4)
+  expect watching(wear_model(), [4], label: 1).risk([0], 1_000_000_000) == 0.0
+}
+
+test "a rare risk keeps its leading digits" {
+  watch = watching(wear_model([1, 1, 1, 60, 60, 60, 60, 200]), [1, 1])
+  expect watch.risk([2], 1).is_near(2.5707e-25, 2.5707e-29)
+}
+
+test "a set needs a mode, can name one twice, and can't name one that the model lacks" {
+  watch = watching(wear_model(), [1], label: 0)
+  expect watch.risk([1, 2, 2], 3) == watch.risk([2, 1], 3)
+  expect watch.risk([], 3) fails :empty_set
+  expect watch.risk([0, 3, 4], 3) fails :set_without_mode(3)
+  expect watch.risk([-1], 3) fails :set_without_mode(-1)
+}
