@@ -1,6 +1,5 @@
 import random
-import ./chain { Chain, Counts, Topology }
-import ./samples { random_chain }
+import ./samples { random_chain, random_targets, uneven_chain }
 
 // Has 12 digits in common, unless it's too small for a float to hold that many.
 fn is_close(found: F64, exact: F64) -> Bool { found.is_near(exact, 1e-12 * exact + 1e-320) }
@@ -28,17 +27,6 @@ test "a forecast agrees with going one step at a time" {
   }
 }
 
-// Each chance is none, ordinary or as rare as `rarest`.
-fn uneven_chain(edit rng: random.Rng, mode_count: Size, rarest: F64) -> Chain {
-  rows = List.filled_by(mode_count + 1, _ => List.filled_by(mode_count, _ => match rng.below(4) {
-    0 => rng.float()
-    1 => rarest.pow(rng.float())
-    else => 0.0
-  }))
-
-  Chain.from_counts(Topology { mode_count }, Counts { initial: rows[0], transitions: rows[1..] })
-}
-
 test "a forecast for ten modes is made of chances that add up to 1, however far ahead" {
   var rng = random.new(1)
   horizon = each(1, 2, 999_999_999, 1_000_000_000, 1 << 56)
@@ -60,11 +48,6 @@ test "a cycle is still in step after a billion" {
   cycle: List<List<F64>> = [[0.0, 1.0, 0.0], [0.0, 0.0, 1.0], [1.0, 0.0, 0.0]]
   horizon = 1_000_000_000 + each(0..3)
   expect forecast([1.0, 0.0, 0.0], cycle, horizon)[(horizon - 1) % 3] == 1.0
-}
-
-fn random_targets(mode_count: Size, edit rng: random.Rng) -> List<Bool> {
-  surely = rng.below(mode_count)
-  List.filled_by(mode_count, mode => mode == surely or rng.chance(0.2))
 }
 
 test "a risk agrees with adding up the first visits, one step at a time" {

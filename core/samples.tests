@@ -110,3 +110,19 @@ pub fn numbered(chain: Chain) -> Model<Int> {
 }
 
 pub fn listed_score(mode: Int, scores: List<F64>) -> F64 { scores[mode] }
+
+// Each chance is none, ordinary or as rare as `rarest`.
+pub fn uneven_chain(edit rng: random.Rng, mode_count: Size, rarest: F64) -> Chain {
+  rows = List.filled_by(mode_count + 1, _ => List.filled_by(mode_count, _ => match rng.below(4) {
+    0 => rng.float()
+    1 => rarest.pow(rng.float())
+    else => 0.0
+  }))
+
+  Chain.from_counts(Topology { mode_count }, Counts { initial: rows[0], transitions: rows[1..] })
+}
+
+pub fn random_targets(mode_count: Size, edit rng: random.Rng) -> List<Bool> {
+  surely = rng.below(mode_count)
+  List.filled_by(mode_count, mode => mode == surely or rng.chance(0.2))
+}

@@ -6,6 +6,7 @@ import ./looking_ahead { Horizon, members }
 import ./model { Model, check_scores }
 import ./problem { Position, Problem }
 import ./trail { Trail, best_into }
+import ./waiting
 
 // What a watch makes of one step, with no hindsight.
 pub data Step {
@@ -59,6 +60,22 @@ pub fn Watch.forecast(self, horizon: Horizon) -> List<F64> {
 pub fn Watch.risk(self, modes: [Int], horizon: Horizon) -> F64 fails Problem {
   is_target = members(modes, @model.modes.size)
   looking_ahead.risk(@next_chances(), @model.chain.transitions, is_target, horizon)
+}
+
+// Returns the mean number of steps ahead of the first coming step that's in one of these modes.
+// It's none if there's any chance that no such step comes, and infinity if it's too long for a
+// float.
+pub fn Watch.wait(self, modes: [Int]) -> F64? fails Problem {
+  is_target = members(modes, @model.modes.size)
+
+  // A mode whose logarithm has overflowed is still possible, and may be one that's never left.
+  log_next = List.filled_by(@trails.size, mode => if @trails[mode] is none {
+    -F64.infinity()
+  } else {
+    max(@log_chances[mode], F64.min_value())
+  })
+
+  waiting.wait(log_next, @model.chain.transitions, is_target)
 }
 
 fn Watch.next_chances(self) -> List<F64> { @log_chances.map(logarithm => logarithm.exp()) }

@@ -2,7 +2,7 @@ import random
 import ./all_paths { are_near }
 import ./chain { Chain, Counts, Topology }
 import ./model { Family, Sequence }
-import ./samples { listed_score, numbered, random_chain, random_score, transitions }
+import ./samples { listed_score, numbered, random_chain, random_score }
 
 fn never_refit(_observations: [List<F64>], _weights: [F64]) -> Int? { none }
 
@@ -91,11 +91,15 @@ test "after a wild reading, a watch is exact to about 16 digits of its scores" {
   }
 }
 
+fn model_of(initial: List<F64>, transitions: List<List<F64>>) -> Model<Int> {
+  topology = Topology { mode_count: initial.size }
+  numbered(Chain.from_counts(topology, Counts { initial, transitions }))
+}
+
 // Every mode keeps to itself.
 fn isolated(mode_count: Size) -> Model<Int> {
   rows = List.filled_by(mode_count, from => List.filled_by(mode_count, to => F64(Int(from == to))))
-  counts = Counts { initial: List.filled(mode_count, 1.0), transitions: rows }
-  numbered(Chain.from_counts(Topology { mode_count }, counts))
+  model_of(List.filled(mode_count, 1.0), rows)
 }
 
 test "a late label revives a mode that had become too unlikely for a float" {
@@ -185,4 +189,29 @@ test "whatever an estimate accepts, a watch does, even with scores near the high
   }
 
   expect accepted >= 3000
+}
+
+test "a switch with a chance of 1e-20 has its wait and its risk" {
+  var watch = Watch(model_of([1.0, 0.0], [[1.0, 1e-20], [0.0, 1.0]]), listed_score)
+  watch.miss()
+  expect watch.wait([1]) is some(steps) and steps.is_near(1e20, 1e8)
+  expect watch.risk([1], 1_000_000_000).is_near(1e-11, 1e-21)
+}
+
+test "a mode that's too unlikely for a float, or its logarithm, can still rule out a wait" {
+  var watch = Watch(isolated(2), listed_score)
+  score = each(-1000.0, F64.min_value())
+  for _ in 0..3 { watch.observe([0.0, score]) }
+  expect watch.forecast(1) == [1.0, 0.0] and watch.wait([0]) is none
+  watch.observe([0.0, -F64.infinity()])
+  expect watch.wait([0]) == 1.0
+}
+
+test "a mode that's too unlikely for a float counts toward a wait that's too long for one" {
+  // From mode 1, it takes about 1e600 steps to reach mode 0.
+  rows: List<List<F64>> = [[1.0, 0.0, 0.0], [0.0, 1.0, 1e-300], [1e-300, 1.0, 0.0]]
+  var watch = Watch(model_of([1.0, 1.0, 0.0], rows), listed_score)
+  expect watch.wait([0]) == F64.infinity()
+  watch.observe([0.0, -400.0 * 10.0.ln(), 0.0])
+  expect watch.wait([0]) is some(steps) and steps.is_near(1e200, 1e190)
 }

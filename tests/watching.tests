@@ -158,3 +158,26 @@ test "a set needs a mode, can name one twice, and can't name one that the model 
   expect watch.risk([0, 3, 4], 3) fails :set_without_mode(3)
   expect watch.risk([-1], 3) fails :set_without_mode(-1)
 }
+
+fn waits_about(watch: Watch<Int, F64>, modes: [Int], steps: F64) -> Bool {
+  watch.wait(modes) is some(found) and found.is_near(steps, 1e-4)
+}
+
+test "a wait is for the first coming step in its set" {
+  expect waits_about(watching(wear_model(), [1, 3, 6]), [2], 2.7974)
+  expect waits_about(watching(wear_model(), []), [2], 5.5556)
+
+  new = watching(wear_model(), [1], label: 0)
+  expect waits_about(new, [2], 6.0) and waits_about(new, [1, 2, 2], 2.6667)
+  expect new.wait([0, 1, 2]) == 1.0
+  expect new.wait([]) fails :empty_set
+  expect new.wait([3]) fails :set_without_mode(3)
+
+  sound = watching(fit_one_life().model_for_new_sequences(), [1], label: 0)
+  expect waits_about(sound, [1], 3.3333) and waits_about(sound, [0], 2.2)
+}
+
+test "there's no wait for a mode that may never come" {
+  expect watching(wear_model(), [1, 3, 6]).wait([1]) is none
+  expect watching(wear_model(), [1], label: 0).wait([0]) is none
+}
