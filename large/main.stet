@@ -3,7 +3,7 @@
 
 import math
 import random
-import regimes { Family, Model, Options, Sequence, Stopping }
+import regimes { Family, Model, Options, Sequence, Stopping, Watch }
 
 const step_count = 1_000_000
 
@@ -63,6 +63,19 @@ fn main() {
   for step, row in expected.probabilities {
     for at, chance in row {
       if not fit.probabilities[0][step][at].is_near(chance, 1e-9) { panic("step {step} is wrong") }
+    }
+  }
+
+  var watch = Watch(fit.model, score)
+  for x in xs { watch.observe(x) }
+  if not watch.log_likelihood.is_near(expected.log_likelihood, 1e-5) {
+    panic("a watch gives a log-likelihood of {watch.log_likelihood}")
+  }
+
+  latest = watch.latest else panic("the watch has no step")
+  for at, chance in expected.probabilities[step_count - 1] {
+    if not latest.probabilities[at].is_near(chance, 1e-9) {
+      panic("the watch's last step is wrong")
     }
   }
 
