@@ -74,6 +74,7 @@ pub type Chain {
   // `transitions[from][to]` is the chance that a step in `from` is followed by one in `to`.
   pub readonly transitions: List<List<F64>>,
 }
+  claim @initial.size == @topology.mode_count
   claim @transitions.size == @topology.mode_count
   claim every row in @transitions { row.size == @topology.mode_count }
   claim every from, row in @transitions {

@@ -214,7 +214,7 @@ fn backward(chain: Chain, edit rows: [List<F64>], labels: Labels, edit counts: C
 }
 
 // Makes a row add up to 1. In a labeled row, all of the weight is already on the label.
-internal fn normalize(edit row: [F64], label: Mode?) {
+fn normalize(edit row: [F64], label: Mode?) {
   claim if label is some(mode) { is_certain(row, mode) }
 
   if label is some(mode) {
@@ -238,6 +238,8 @@ internal fn subtract_peak(edit logarithms: [F64]) -> F64? {
 
 // Returns the logarithm of each mode's chance at the step after one with these log beliefs.
 internal fn log_arrivals(chain: Chain, log_beliefs: [F64]) -> List<F64> {
+  claim result.size == log_beliefs.size
+
   var arrivals = Arrivals.new(log_beliefs.size)
   arrivals.leave_from(log_beliefs)
   List.filled_by(log_beliefs.size, to => arrivals.log_total(chain, to))

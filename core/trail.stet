@@ -19,6 +19,11 @@ pub fn Trail.extended(self, score: F64) -> Trail? {
 
 // Given the best trail to each mode at one step, returns the best that can go on to this mode.
 pub fn best_into(chain: Chain, trails: [Trail?], to: Mode) -> Trail? {
+  require trails.size == chain.transitions.size, to < trails.size
+
+  claim (result is not none)
+    == any from, trail in trails { trail is not none and chain.transitions[from][to] > 0.0 }
+
   var best: Trail? = none
   for from, each in trails {
     if each is some(trail) and chain.transitions[from][to] > 0.0 {

@@ -1,7 +1,7 @@
 // Follows one sequence as it happens. This is the forward half of inference, one step at a time.
 
-import ./chain { Mode }
-import ./inference { log_arrivals, normalize, subtract_peak }
+import ./chain { Chain, Mode, Transition }
+import ./inference { is_certain, log_arrivals, subtract_peak }
 import ./looking_ahead { Horizon, members }
 import ./model { Model, check_scores }
 import ./problem { Position, Problem }
@@ -29,12 +29,48 @@ pub type Watch<Observation, Parameters: Owned> {
   // The best trail to each mode at the next step, or none if no path leads there.
   trails: List<Trail?>,
 }
+  // All that a watch keeps has one item for each mode, however many steps it has taken.
+  claim @log_chances.size == @model.modes.size and @trails.size == @model.modes.size
+  claim if @latest is some(step) { step.probabilities.size == @model.modes.size }
+  claim (@latest is none) == (@steps == 0)
+  claim @log_likelihood.is_finite()
+
+pub spec fn Watch.chain(self) -> Chain { @model.chain }
+
+// Some path through the steps so far goes on to this mode.
+pub spec fn Watch.may_be_next(self, mode: Int) -> Bool {
+  0 <= mode < @trails.size and @trails[mode] is not none
+}
+
+// This is the earlier watch after one more step. The step keeps its label, and has no probability
+// for a mode that no path led to. No path goes on from it by a forbidden transition.
+pub spec fn Watch.follows(self, earlier: Watch<Observation, Parameters>, label: Mode?) -> Bool {
+  size = earlier.model.modes.size
+  identical(@model, earlier.model)
+    and @steps == earlier.steps + 1
+    and @latest is some(step)
+    and (if label is some(mode) { is_certain(step.probabilities, mode) })
+    and every mode, chance in step.probabilities { chance == 0.0 or earlier.may_be_next(mode) }
+    and every to in 0..size {
+      if @may_be_next(to) {
+        any from in 0..size {
+          earlier.may_be_next(from)
+            and (label else from) == from
+            and not @model.chain.topology.forbidden.has(Transition { from, to })
+        }
+      }
+    }
+}
 
 // Starts a watch on one sequence. `score` is a function like a Family's.
 pub fn Watch.new(
   take model: Model<Parameters>,
   take score: fn(Parameters, Observation) -> F64,
 ) -> Watch<Observation, Parameters> {
+  claim identical(result.chain(), (old model).chain)
+  claim result.steps == 0 and result.log_likelihood == 0.0
+  claim every mode, chance in result.chain().initial { result.may_be_next(mode) == (chance > 0.0) }
+
   log_chances = model.chain.initial.map(chance => chance.ln())
   trails: List<Trail?> =
     model.chain.initial.map(chance => if chance > 0.0 { Trail {} } else { none })
@@ -43,11 +79,15 @@ pub fn Watch.new(
 
 // Takes the next step. If it's refused, the watch is unchanged.
 pub fn Watch.observe(edit self, observation: Observation, label: Mode? = none) fails Problem {
+  claim if succeeds { @follows(old self, label) } else { identical(self, old self) }
+
   @advance(@model.modes.map(mode => @score(mode, observation)), label)
 }
 
 // Takes a step that has no observation, and so scores 0 in every mode.
 pub fn Watch.miss(edit self, label: Mode? = none) fails Problem {
+  claim if succeeds { @follows(old self, label) } else { identical(self, old self) }
+
   @advance(List.filled(@model.modes.size, 0.0), label)
 }
 
@@ -81,6 +121,10 @@ pub fn Watch.wait(self, modes: [Int]) -> F64? fails Problem {
 fn Watch.next_chances(self) -> List<F64> { @log_chances.map(logarithm => logarithm.exp()) }
 
 fn Watch.advance(edit self, scores: [F64], label: Mode?) fails Problem {
+  proved require scores.size == @model.modes.size
+
+  claim if succeeds { @follows(old self, label) } else { identical(self, old self) }
+
   at = Position { sequence: 0, step: @steps }
   if label is some(mode) and mode >= @model.modes.size { fail :label_without_mode(at) }
   check_scores(scores, at)
@@ -115,8 +159,10 @@ fn Watch.advance(edit self, scores: [F64], label: Mode?) fails Problem {
     fail :overflow(Position { ..at, step: min(best.steps, @steps) })
   }
 
-  var probabilities = row.map(logarithm => logarithm.exp())
-  normalize(edit probabilities, label)
+  probabilities = List.filled_by(row.size, mode => {
+    if trails[mode] is none { 0.0 } else if label == mode { 1.0 } else { row[mode].exp() }
+  })
+
   @steps += 1
   @log_likelihood = log_likelihood
   @latest = Step { probabilities, log_likelihood: own_part }
