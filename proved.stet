@@ -1,8 +1,8 @@
-// This file is only here to prove what `compare` and `recommended` do together.
+// This file is only here to prove what several of the package's calls do together.
 
 import random
 import ./core/rating { steps_led_by }
-import ./regimes { Family, Fit, Options, Problem, Sequence, Transition }
+import ./regimes { Family, Fit, Options, Problem, Sequence, Transition, Watch }
 
 pub data Advice<Parameters: Owned> { fits: List<Fit<Parameters>>, recommended: Fit<Parameters>? }
 
@@ -63,4 +63,25 @@ proof fn counted_step_exists(probabilities: [List<List<F64>>], mode: Int) {
   if probabilities.size > 0 {
     counted_step_exists(probabilities[..probabilities.size - 1], mode)
   }
+}
+
+// Once a step is labeled, nothing gives a chance to a mode that's forbidden to follow it.
+pub fn try_forbidden_step<Observation: Owned + Copy, Parameters: Owned + Copy>(
+  take watch: Watch<Observation, Parameters>,
+  move: Transition,
+  first: Observation,
+  second: Observation,
+) -> [F64; 3] fails Problem {
+  proved require watch.chain().topology.forbidden.has(move)
+
+  claim if succeeds {
+    every chance in result { chance == 0.0 }
+  }
+
+  watch.observe(first, label: move.from)
+  risk = watch.risk([move.to], 1)
+  forecast = watch.forecast(1)[move.to]
+  watch.observe(second)
+  latest = watch.latest else panic("there's a step")
+  [risk, forecast, latest.probabilities[move.to]]
 }

@@ -2,7 +2,7 @@
 
 import ./chain { Chain, Mode, Transition }
 import ./inference { is_certain, log_arrivals, subtract_peak }
-import ./looking_ahead { Horizon, members }
+import ./looking_ahead { Horizon, are_chances, has_path, is_set, members }
 import ./model { Model, check_scores }
 import ./problem { Position, Problem }
 import ./trail { Trail, best_into }
@@ -93,11 +93,30 @@ pub fn Watch.miss(edit self, label: Mode? = none) fails Problem {
 
 // Returns each mode's chance at exactly this many steps ahead. The next step is 1 ahead.
 pub fn Watch.forecast(self, horizon: Horizon) -> List<F64> {
+  claim result.size == @chain().transitions.size and are_chances(result)
+  claim every to, chance in result {
+    chance == 0.0 or any from in 0..result.size {
+      @may_be_next(from) and has_path(@chain().transitions, from, to, horizon - 1)
+    }
+  }
+
   looking_ahead.forecast(@next_chances(), @model.chain.transitions, horizon)
 }
 
 // Returns the chance that at least one of the next `horizon` steps is in one of these modes.
 pub fn Watch.risk(self, modes: [Int], horizon: Horizon) -> F64 fails Problem {
+  spec transitions = @chain().transitions
+
+  claim succeeds == is_set(modes, transitions.size)
+  claim if succeeds { 0.0 <= result <= 1.0 }
+  claim if succeeds and result != 0.0 {
+    any from in 0..transitions.size {
+      @may_be_next(from) and any to in modes {
+        any steps in 0..horizon { has_path(transitions, from, to, steps) }
+      }
+    }
+  }
+
   is_target = members(modes, @model.modes.size)
   looking_ahead.risk(@next_chances(), @model.chain.transitions, is_target, horizon)
 }
@@ -106,6 +125,8 @@ pub fn Watch.risk(self, modes: [Int], horizon: Horizon) -> F64 fails Problem {
 // It's none if there's any chance that no such step comes, and infinity if it's too long for a
 // float.
 pub fn Watch.wait(self, modes: [Int]) -> F64? fails Problem {
+  claim succeeds == is_set(modes, @chain().transitions.size)
+
   is_target = members(modes, @model.modes.size)
 
   // A mode whose logarithm has overflowed is still possible, and may be one that's never left.
@@ -118,7 +139,13 @@ pub fn Watch.wait(self, modes: [Int]) -> F64? fails Problem {
   waiting.wait(log_next, @model.chain.transitions, is_target)
 }
 
-fn Watch.next_chances(self) -> List<F64> { @log_chances.map(logarithm => logarithm.exp()) }
+fn Watch.next_chances(self) -> List<F64> {
+  List.filled_by(@trails.size, mode => if @trails[mode] is none {
+    0.0
+  } else {
+    @log_chances[mode].exp()
+  })
+}
 
 fn Watch.advance(edit self, scores: [F64], label: Mode?) fails Problem {
   proved require scores.size == @model.modes.size
