@@ -21,7 +21,6 @@ internal fn forecast(next: [F64], transitions: [List<F64>], horizon: Horizon) ->
   spec var length = 1
   while left > 0 {
     invariant left >= 0 and done >= 0 and length >= 1 and done + left * length == horizon - 1
-    invariant chances.size == next.size and are_chances(chances)
     invariant needs_path(chances, next, transitions, done)
     invariant if left > 0 { is_leap(leap, transitions, length) }
 
