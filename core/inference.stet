@@ -236,15 +236,6 @@ internal fn subtract_peak(edit logarithms: [F64]) -> F64? {
   peak
 }
 
-// Returns the logarithm of each mode's chance at the step after one with these log beliefs.
-internal fn log_arrivals(chain: Chain, log_beliefs: [F64]) -> List<F64> {
-  claim result.size == log_beliefs.size
-
-  var arrivals = Arrivals.new(log_beliefs.size)
-  arrivals.leave_from(log_beliefs)
-  List.filled_by(log_beliefs.size, to => arrivals.log_total(chain, to))
-}
-
 // The ways of getting from one step's beliefs to a mode at the next step. `weights` has one for
 // each mode that may be left.
 type Arrivals { log_beliefs: List<F64>, beliefs: List<F64>, weights: List<F64> }

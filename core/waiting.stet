@@ -5,6 +5,7 @@
 
 import ./chain { Mode }
 import ./inference { is_possible }
+import ./logarithms { log_add }
 
 // Where a path goes next, among the modes that aren't folded yet, and the mean number of steps that
 // it spends on the way.
@@ -49,10 +50,4 @@ fn Route.pass_through(edit self, mode: Mode, way_out: Route) {
   for to, log_chance in way_out.log_chances {
     @log_chances[to] = log_add(@log_chances[to], log_entry + log_chance)
   }
-}
-
-// Returns the logarithm of the sum of two numbers, given theirs.
-fn log_add(a: F64, b: F64) -> F64 {
-  high = max(a, b)
-  if high.is_finite() { high + (min(a, b) - high).exp().log1p() } else { high }
 }

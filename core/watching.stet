@@ -1,7 +1,8 @@
 // Follows one sequence as it happens. This is the forward half of inference, one step at a time.
 
 import ./chain { Chain, Mode, Transition }
-import ./inference { is_certain, log_arrivals, subtract_peak }
+import ./inference { is_certain, subtract_peak }
+import ./logarithms { Precise, log_arrival }
 import ./looking_ahead { Horizon, are_chances, has_path, is_set, members }
 import ./model { Model, check_scores }
 import ./problem { Position, Problem }
@@ -25,7 +26,7 @@ pub type Watch<Observation, Parameters: Owned> {
   pub readonly latest: Step?,
   // The logarithm of each mode's chance at the next step. A chance can fall below the smallest
   // float, and its mode still turn out to be right.
-  log_chances: List<F64>,
+  log_chances: List<Precise>,
   // The best trail to each mode at the next step, or none if no path leads there.
   trails: List<Trail?>,
 }
@@ -71,7 +72,7 @@ pub fn Watch.new(
   claim result.steps == 0 and result.log_likelihood == 0.0
   claim every mode, chance in result.chain().initial { result.may_be_next(mode) == (chance > 0.0) }
 
-  log_chances = model.chain.initial.map(chance => chance.ln())
+  log_chances = model.chain.initial.map(chance => Precise { rounded: chance.ln() })
   trails: List<Trail?> =
     model.chain.initial.map(chance => if chance > 0.0 { Trail {} } else { none })
   Watch { model, score, steps: 0, log_likelihood: 0.0, latest: none, log_chances, trails }
@@ -133,7 +134,7 @@ pub fn Watch.wait(self, modes: [Int]) -> F64? fails Problem {
   log_next = List.filled_by(@trails.size, mode => if @trails[mode] is none {
     -F64.infinity()
   } else {
-    max(@log_chances[mode], F64.min_value())
+    max(@log_chances[mode].rounded, F64.min_value())
   })
 
   waiting.wait(log_next, @model.chain.transitions, is_target)
@@ -143,7 +144,7 @@ fn Watch.next_chances(self) -> List<F64> {
   List.filled_by(@trails.size, mode => if @trails[mode] is none {
     0.0
   } else {
-    @log_chances[mode].exp()
+    @log_chances[mode].rounded.exp()
   })
 }
 
@@ -163,22 +164,23 @@ fn Watch.advance(edit self, scores: [F64], label: Mode?) fails Problem {
   best = trails.filter_map(trail => trail).max() else fail :impossible(at)
 
   // A mode that's ruled out mustn't set the peak, or an outlier that suits it would blur the rest.
-  var row = List.filled_by(scores.size, mode => if trails[mode] is none {
+  allowed = List.filled_by(scores.size, mode => if trails[mode] is none {
     -F64.infinity()
   } else {
     scores[mode]
   })
 
-  var own_part = weigh(edit row, @log_chances)
+  var found = weigh(allowed, @log_chances)
 
   // A step that says nothing counts for exactly 0, though the chances' sum is rounded.
-  if label is none and scores.all(score => score == 0.0) { own_part = 0.0 }
-  var log_likelihood = @log_likelihood + own_part
+  if label is none and scores.all(score => score == 0.0) { found.own_part = 0.0 }
+  var log_likelihood = @log_likelihood + found.own_part
   if not log_likelihood.is_finite() {
     // Perhaps only a gap between two modes overflowed. Beside such scores, chances are nothing.
-    row = trails.map(trail => trail?.score else -F64.infinity())
-    log_likelihood = weigh(edit row, List.filled(row.size, 0.0))
-    own_part = log_likelihood - @log_likelihood
+    totals = trails.map(trail => trail?.score else -F64.infinity())
+    found = weigh(totals, List.filled(totals.size, Precise { rounded: 0.0 }))
+    log_likelihood = found.own_part
+    found.own_part -= @log_likelihood
   }
 
   // An estimate names the step by which all of the paths that are left had overflowed.
@@ -186,25 +188,34 @@ fn Watch.advance(edit self, scores: [F64], label: Mode?) fails Problem {
     fail :overflow(Position { ..at, step: min(best.steps, @steps) })
   }
 
-  probabilities = List.filled_by(row.size, mode => {
-    if trails[mode] is none { 0.0 } else if label == mode { 1.0 } else { row[mode].exp() }
+  probabilities = List.filled_by(trails.size, mode => {
+    if trails[mode] is none {
+      0.0
+    } else if label == mode {
+      1.0
+    } else {
+      found.row[mode].rounded.exp()
+    }
   })
 
   @steps += 1
   @log_likelihood = log_likelihood
-  @latest = Step { probabilities, log_likelihood: own_part }
-  @log_chances = log_arrivals(@model.chain, row)
+  @latest = Step { probabilities, log_likelihood: found.own_part }
+  @log_chances = List.filled_by(trails.size, to => log_arrival(@model.chain, found.row, to))
   @trails = List.filled_by(trails.size, to => best_into(@model.chain, trails, to))
 }
 
-// Turns a step's scores into the logarithms of its probabilities, and returns its part of the
-// log-likelihood. That isn't finite if the logarithms overflowed.
-fn weigh(edit row: [F64], log_chances: [F64]) -> F64 {
-  // The chances are added to relative scores, since an outlier's own would round them away.
-  best_score = subtract_peak(edit row) else return -F64.infinity()
-  for mode, log_chance in log_chances { row[mode] += log_chance }
-  peak = subtract_peak(edit row) else return -F64.infinity()
-  log_total = row.sum(logarithm => logarithm.exp()).ln()
-  for edit logarithm in row { logarithm -= log_total }
-  best_score + peak + log_total
+// The logarithms of a step's probabilities, and its part of the log-likelihood. They mean nothing
+// if that isn't finite.
+data Weighed { row: List<Precise>, own_part: F64 }
+
+fn weigh(take scores: List<F64>, log_chances: [Precise]) -> Weighed {
+  // Every mode's score can be vast, so only the gaps between them are added to the chances.
+  best_score = subtract_peak(edit scores) else -F64.infinity()
+  var row = List.filled_by(scores.size, mode => log_chances[mode].plus(scores[mode]))
+  peak = row.max() else panic("there's always a mode")
+  for edit each in row { each = each.minus(peak) }
+  log_total = row.sum(each => each.rounded.exp()).ln()
+  for edit each in row { each = each.plus(-log_total) }
+  Weighed { row, own_part: best_score + peak.rounded + log_total }
 }

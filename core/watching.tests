@@ -110,6 +110,24 @@ test "a late label revives a mode that had become too unlikely for a float" {
   expect watch.log_likelihood.is_near(0.5.ln() - 250_000.0, 1e-6)
 }
 
+test "two modes that fall far behind a third keep the difference between them" {
+  var watch = Watch(isolated(3), listed_score)
+  (high, low) = (-500.3, -500.3001)
+  for _ in 0..10_000 { watch.observe([0.0, high, low]) }
+  watch.observe([-F64.infinity(), 0.0, 0.0])
+  exact = 1.0 / (1.0 + (10_000.0 * (low - high)).exp())
+  expect watch.latest is some(step) and step.probabilities[1].is_near(exact, 1e-12)
+}
+
+test "modes that are level to 16 digits after a wild reading are still told apart" {
+  var watch = Watch(isolated(4), listed_score)
+  watch.observe([0.0, -1e6, 0.3.ln(), 0.7.ln()])
+  watch.observe([0.0, -1e30, -1e30, -1e30])
+  watch.observe([-F64.infinity(), 0.0, 0.0, 0.0])
+  latest = watch.latest else panic("there's a step")
+  expect are_near([latest.probabilities], [[0.0, 0.0, 0.3, 0.7]])
+}
+
 test "an outlier blurs nothing if the modes that are left score it alike" {
   var watch = Watch(isolated(3), listed_score)
   watch.observe([0.3.ln(), 0.7.ln(), -F64.infinity()])
