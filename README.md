@@ -1,7 +1,8 @@
 # regimes
 Learns the hidden modes behind noisy sequences, such as whether a machine is straining, a market is
 calm or an animal is resting. It fits hidden Markov models by Baum-Welch, with your own type of
-observation, forbidden transitions, partly labeled steps and a choice of the number of modes.
+observation, forbidden transitions, partly labeled steps and a choice of the number of modes. It can
+then watch a sequence as it happens, and look ahead.
 
 ## Start here
 Add the package with `stet add DIR local/regimes`, where DIR is this folder. Then write two
@@ -10,7 +11,7 @@ functions: one scores an observation in a mode, and one refits a mode to weighte
 ```stet
 import math
 import random
-import local/regimes { Family, Sequence, Transition }
+import local/regimes { Family, Sequence, Transition, Watch }
 
 // Faults per day have a Poisson distribution, so a mode is just a rate.
 fn score(rate: F64, faults: Int) -> F64 {
@@ -46,6 +47,19 @@ fn main() {
     new_machine = Sequence { observations: [9, 8, 10] }
     estimate = fit.model_for_new_sequences().estimate(family, [new_machine])
     Console.print("new: {estimate.probabilities[0].map(row => regimes.likeliest_mode(row))}")
+
+    // This one is still running, and sent no count on its third day.
+    var watch = Watch(fit.model_for_new_sequences(), score)
+    watch.observe(0, label: 0)
+    watch.observe(1)
+    watch.miss()
+    watch.observe(3)
+    if watch.latest is some(today) {
+      Console.print("worn now: {today.probabilities[1].to_fixed(2)}")
+    }
+
+    Console.print("worn within a week: {watch.risk([1], 7).to_fixed(2)}")
+    if watch.wait([1]) is some(days) { Console.print("worn in {days.to_fixed(1)} days") }
   }
 }
 ```
@@ -58,6 +72,9 @@ rates: [0.6, 7.7]
 modes: [0, 0, 0, 0, 1, 1, 1]
 sound for 5.0 days
 new: [1, 1, 1]
+worn now: 0.55
+worn within a week: 0.93
+worn in 2.5 days
 ```
 demo/main.stet is a larger example, whose observations are records. Build it with
 `stet build demo/main.stet -o tmp/demo`.
@@ -68,6 +85,7 @@ demo/main.stet is a larger example, whose observations are records. Build it wit
 | `fit(family, sequences, mode_count, edit rng, forbidden, options)` | Returns a `Fit`. The last two arguments are optional. |
 | `compare(family, sequences, mode_counts, edit rng, forbidden, options)` | Returns a `Comparison`, with its `fits`, the `recommended()` one and any `unfitted` counts. It prints as a table. |
 | `model.estimate(family, sequences)` | Gives the probabilities and the likelihood of some sequences. For new ones, use `fit.model_for_new_sequences()` as the model. |
+| `Watch(model, score)` | Starts a watch, which follows one sequence as it happens and looks ahead (see below). |
 | `likeliest_mode(row)` | Picks the likeliest mode from one step's probabilities. |
 
 The first three fail with a `Problem` that says what's wrong, such as labels that need a forbidden
@@ -108,6 +126,42 @@ Use the fit's own `model` to describe the data that you fitted. It's the likelie
 and the fit's probabilities, counts, typical stays and rating come from it. It also suits new
 sequences if you know that they can only begin and switch as the old ones did. It gives anything else
 a chance at or near 0, so it can be sure of a wrong mode, or refuse a true label.
+
+## Watching
+**Watch when you have to act today, and estimate to explain the past.** A watch gives each step's
+probabilities from the steps up to it, and its memory and its time per step don't grow. An estimate
+also uses the steps that came later. That makes it the better account of a finished log, but it
+overstates what could have been known on the day, so test an alarm with a watch. The two agree on
+the latest step.
+
+Start a watch with any model and your scoring function. For a new sequence, that's usually
+`Watch(fit.model_for_new_sequences(), score)`.
+
+| In a `Watch` | What it is |
+|-|-|
+| `observe(observation, label)` | Takes the next step. The label is optional, and holds for its step with exactly 1 and 0. |
+| `miss(label)` | Takes a step with no observation, which scores 0 in every mode. The label is optional. |
+| `steps`, `log_likelihood` | The number of steps so far, and their log-likelihood. Both start at 0. |
+| `latest` | None before any step. Then it has the latest step's `probabilities[mode]`, and its own part of the `log_likelihood`, which is far below the usual for a wild reading. |
+| `forecast(h)[mode]` | The chance of the mode at exactly h steps ahead. |
+| `risk(modes, h)` | The chance that at least one of the next h steps is in one of the modes. A visit counts even if it has ended by then, and the latest step doesn't count. |
+| `wait(modes)` | The mean number of steps ahead of the first coming step in one of the modes, so at least 1. It's none if there's any chance, however small, that no such step comes, and infinity if it's too long for a float. |
+
+A step fails with the `Problem` that estimating the sequence so far would, as sequence 0. The watch
+is then unchanged, and you can go on. To try a reading, give it to `var trial = copy watch`.
+
+The next step is 1 ahead. Before any step, that's the first one, which has the starting chances. A
+mode that's named twice counts once. A set that's empty, or has a mode that the model lacks, fails
+with a `Problem`. With ten modes, looking a billion steps ahead takes under a millisecond.
+
+- **Looking ahead trusts the model's chances, even those given by rule,** so a wait can be a number
+  that no data supports. A fit's `counts` show the evidence.
+- **The model doesn't know how long a stay has already lasted.** A machine that's known to have been
+  worn for a year has the same wait as one that became worn today.
+- **After a wild reading, a watch need only be exact to about 16 digits of that reading's scores.**
+- **At the very edge of the floats, a watch can accept a step that an estimate refuses as an
+  overflow.** That takes scores above about +1e290, or a log-likelihood that's the lowest float to 16
+  digits.
 
 ## Typical stays
 A mode's departures are its expected transitions to all the other modes, added over all your
@@ -173,8 +227,19 @@ These hold for a comparison, as `compare` returns it.
 - `recommended()` uses every mode, by its own probabilities, and has the best penalized likelihood
   among the fits that do. It's none exactly when there's no such fit.
 
+These hold for a watch.
+- A labeled step's probabilities are exactly 1 for its label and 0 for the other modes.
+- A step that's refused changes nothing. Which steps are refused is only tested.
+- A mode's probability or forecast, or a set's risk, is exactly 0 if it needs a forbidden transition,
+  given the starting chances and the labels so far. The size of every other chance is only tested,
+  and so is the wait.
+- Every forecast and risk is from 0 to 1. That rests on the model's chances and each total being in
+  range, which is checked on every call.
+- A set of modes is refused exactly when it's empty or has a mode that the model lacks.
+- Each list that it keeps has one item for each mode, however many steps it has taken.
+
 The proofs are about the calls that return, and are checked for the types that the package and its
-two programs use. They don't say that a request is ever accepted, or that a fit is a good one.
+programs use. They don't say that a fit or a step is ever accepted, or that a fit is a good one.
 
 ## What's only tested
 - The probabilities, likelihoods and expected transitions match those from weighing every path of
@@ -194,11 +259,18 @@ two programs use. They don't say that a request is ever accepted, or that a fit 
 - Known models, their stays and their numbers of modes are recovered from simulated data. Labels on
   steps that look like another mode don't lead the search astray.
 - The same data and random numbers give the same answer, on one core or several.
+- After each step, a watch's probabilities and log-likelihood match an estimate's, and so do its
+  refusals. That includes missed steps, wild readings and modes too unlikely for a float.
+- Forecasts, risks and waits match those from going one step at a time, and keep their digits for
+  rare switches. A forecast adds up to 1 at any horizon. A wait is none just when some path can get
+  to a mode that doesn't lead to the set.
 
-`stet test --scripts` includes the million steps, which test/large.sh runs through large/main.stet.
+`stet test --scripts` includes the million steps, which test/large.sh runs through large/main.stet,
+and test/watch.sh through large/watch.stet.
 
 ## What's checked as it runs
 Labels, forbidden transitions and the scores behind each estimate are checked on every call. So are
-indexes, and a mode count below 1, an empty list of counts or an option out of range is a panic.
+indexes, and a mode count or a horizon below 1, an empty list of counts or an option out of range is
+a panic.
 `model_for_new_sequences()` panics if you've changed one of a fit's `counts` to NaN, a negative
 number or more than any data could give.
