@@ -26,7 +26,7 @@ fn wear_model(faults: [Int], stages: [Size]) -> Model<F64> {
     }
   }
 
-  regimes.fit(family, [life], count, edit rng, forbidden).model_for_new_sequences()
+  regimes.compare(family, [life], [count], edit rng, forbidden).fits[0].model_for_new_sequences()
 }
 
 fn check(what: Str, found: F64, expected: F64, tolerance: F64) {
