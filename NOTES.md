@@ -1,13 +1,13 @@
 # Notes
 
 ## Open questions about the spec
-- Can a watch accept a step that an estimate refuses as an overflow, when the log-likelihood does fit
-  in a float? It does, against rule 12, in two corners where only the estimate's running total
-  overflows: with scores above about +1e290, which no density has, and when the log-likelihood is
-  the lowest float to 16 digits. There an estimate's sums depend on hindsight, which a watch lacks.
+- What should setting a stay do where it would give a forbidden transition a chance? The ticket
+  doesn't say, so rule 1 wins. An even share goes only to the modes that may follow. A mode that I've
+  forbidden to leave gets no stay, and one that I've forbidden to stay in gets none but 1.
 
 ## Rules that must always hold
-1. A transition that I forbid has a probability of exactly zero, in the model for new sequences too.
+1. A transition that I forbid has a probability of exactly zero, in the model for new sequences too,
+   and after I set a stay.
 2. No transition is counted from the end of one of my sequences to the start of another.
 3. A step that I labeled keeps its label.
 4. The recommended model has the best size-penalized likelihood among the fits that use every mode.
@@ -26,12 +26,17 @@
     exact to about 16 digits of its scores.
 11. Watching or looking ahead, whatever needs a forbidden transition has a chance of exactly zero.
 12. A watch refuses a step exactly when estimating the sequence so far would, with the same problem
-    and step, as sequence 0. The watch is then unchanged.
+    and step, as sequence 0. The watch is then unchanged. But it may accept a step that an estimate
+    refuses as an overflow, in two corners: with scores above about +1e290, and when the
+    log-likelihood is the lowest float to 16 digits.
 13. A watch's memory and its time per step don't grow.
 14. Looking ahead, every chance is from 0 to 1, a forecast adds up to 1 within 1e-9, and rare things
     keep their leading digits.
 15. A wait is at least 1. It's none exactly when there's any chance, however small, that no step in
     its set ever comes.
+16. When I set a mode's stay, the model that I get has that typical stay, up to rounding, and its
+    chances from that mode add up to 1.
+17. Nothing else in that model differs from the one that I gave, which is unchanged.
 
 ## Other rules
 - A mode is used when it's the likeliest mode of at least one step, with a tie going to the lower
@@ -63,3 +68,7 @@
 - A watch's overflow can name an earlier step than the one that's refused, as an estimate's does,
   when the new step rules out every path whose likelihood still fitted in a float.
 - A set of modes with several that the model lacks is refused for the first of them.
+- A stay that's wrong in several ways is refused for the first of these: a mode that the model lacks,
+  a model with one mode, its length, forbidden leaving, and forbidden staying.
+- When a stay is set, a chance of switching that's below about 2e-308 is rounded up, by about 5e-324.
+  So a switch that was possible stays possible, and even the largest float is a stay that ends.
