@@ -1,5 +1,7 @@
 // The Markov chain of a model: which mode a sequence starts in, and the chances of switching.
 
+import ./problem { Problem }
+
 // Modes are numbered from 0.
 pub type Mode = Size
 pub type ModeCount = Size where it >= 1
@@ -167,4 +169,23 @@ pub fn Chain.typical_stay(self, mode: Mode) -> F64? {
   row = @transitions[mode]
   stay = 1.0 / (row[..mode].sum() + row[mode + 1..].sum())
   if stay.is_finite() { stay } else { none }
+}
+
+// Returns the chain in which this mode has a typical stay of this many steps.
+internal fn Chain.with_stay(self, mode: Int, steps: F64) -> Chain fails Problem {
+  size = @topology.mode_count
+  if not (0 <= mode < size) { fail :stay_without_mode(mode) }
+  if size == 1 { fail :only_one_mode }
+  if not (1.0 <= steps < F64.infinity()) { fail :bad_stay }
+
+  is_exit = List.filled_by(size, to => to != mode and @topology.allows(mode, to))
+  if not is_exit.has(true) { fail :leaving_forbidden(mode) }
+  if steps > 1.0 and not @topology.allows(mode, mode) { fail :staying_forbidden(mode) }
+
+  var transitions = copy @transitions
+  transitions[mode] = shares(@transitions[mode], is_exit).map(share => share / steps)
+
+  // Subtracting the chance of leaving from 1 would lose digits for a stay of just over 1.
+  transitions[mode][mode] = (steps - 1.0) / steps
+  Chain { ..self, transitions }
 }

@@ -24,6 +24,14 @@ pub data Family<Observation, Parameters> {
 pub data Model<Parameters: Owned> { chain: Chain, modes: List<Parameters> }
   where modes.size == chain.topology.mode_count
 
+// Returns a model in which this mode has a typical stay of this many steps. Its chance of leaving
+// is shared among the other modes as it was before, or evenly among those that aren't forbidden if
+// it was never left.
+pub fn Model.with_stay<Parameters: Owned + Copy>(self, mode: Int, steps: F64) -> Model<Parameters>
+    fails Problem {
+  Model { chain: @chain.with_stay(mode, steps), modes: @modes }
+}
+
 // What a model says about some sequences.
 pub data Estimate {
   // `probabilities[sequence][step][mode]` is the chance of that mode, given the whole sequence.

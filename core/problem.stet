@@ -17,6 +17,11 @@ pub type Problem =
   | dead_end(Mode)
   | empty_set
   | set_without_mode(Int)
+  | stay_without_mode(Int)
+  | only_one_mode
+  | bad_stay
+  | leaving_forbidden(Mode)
+  | staying_forbidden(Mode)
 
 Position is Shown {
   fn text(self) -> Text { "step {@step} of sequence {@sequence}" }
@@ -37,6 +42,11 @@ Problem is Shown {
       :dead_end(mode) => "every transition from mode {mode} is forbidden, even to itself"
       :empty_set => "the set of modes is empty"
       :set_without_mode(mode) => "the set has mode {mode}, which the model lacks"
+      :stay_without_mode(mode) => "the stay is for mode {mode}, which the model lacks"
+      :only_one_mode => "the model has only one mode, so a stay in it can't end"
+      :bad_stay => "a stay has to be a finite number of steps, and at least 1"
+      :leaving_forbidden(mode) => "leaving mode {mode} is forbidden, so a stay in it can't end"
+      :staying_forbidden(mode) => "staying in mode {mode} is forbidden, so its stay can only be 1"
     }
   }
 }

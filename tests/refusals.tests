@@ -78,6 +78,11 @@ test "each problem says what's wrong" {
     :dead_end(3),
     :empty_set,
     :set_without_mode(3),
+    :stay_without_mode(3),
+    :only_one_mode,
+    :bad_stay,
+    :leaving_forbidden(3),
+    :staying_forbidden(3),
   ]
 
   expect problems.map(problem => "{problem}").join("\n") == """
@@ -92,5 +97,10 @@ test "each problem says what's wrong" {
     every transition from mode 3 is forbidden, even to itself
     the set of modes is empty
     the set has mode 3, which the model lacks
+    the stay is for mode 3, which the model lacks
+    the model has only one mode, so a stay in it can't end
+    a stay has to be a finite number of steps, and at least 1
+    leaving mode 3 is forbidden, so a stay in it can't end
+    staying in mode 3 is forbidden, so its stay can only be 1
     """
 }
