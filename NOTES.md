@@ -70,5 +70,5 @@
 - A set of modes with several that the model lacks is refused for the first of them.
 - A stay that's wrong in several ways is refused for the first of these: a mode that the model lacks,
   a model with one mode, its length, forbidden leaving, and forbidden staying.
-- When a stay is set, a chance of switching that's below about 2e-308 is rounded up, by about 5e-324.
+- When a stay is set, a chance of switching that's below about 1e-307 is rounded up, by about 5e-324.
   So a switch that was possible stays possible, and even the largest float is a stay that ends.

@@ -183,9 +183,15 @@ internal fn Chain.with_stay(self, mode: Int, steps: F64) -> Chain fails Problem 
   if steps > 1.0 and not @topology.allows(mode, mode) { fail :staying_forbidden(mode) }
 
   var transitions = copy @transitions
-  transitions[mode] = shares(@transitions[mode], is_exit).map(share => share / steps)
+  transitions[mode] = shares(@transitions[mode], is_exit).map(share => exit_chance(share, steps))
 
   // Subtracting the chance of leaving from 1 would lose digits for a stay of just over 1.
   transitions[mode][mode] = (steps - 1.0) / steps
   Chain { ..self, transitions }
+}
+
+// Adding the smallest float rounds up a chance that's below about 1e-307, and changes no other.
+// Rounding down could make a switch impossible, or a stay of the largest float endless.
+fn exit_chance(share: F64, steps: F64) -> F64 {
+  if share > 0.0 { share / steps + 5e-324 } else { 0.0 }
 }

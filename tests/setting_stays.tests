@@ -83,6 +83,15 @@ test "a very long stay keeps its leading digits" {
   expect has_chances(model.with_stay(1, 1e300).with_stay(1, 10.0), 1, [0.02, 0.9, 0.08])
 }
 
+test "a watch and an estimate agree on leaving a mode, however long its stay" {
+  steps = each(1e20, 1e300, F64.max_value())
+  model = open_model().with_stay(1, steps)
+  exact = watching(model, [4]).log_likelihood + 0.8.ln() - steps.ln() + score_poisson(9.0, 9)
+  expect is_about(watching(model, [4, 9]).log_likelihood, exact)
+  expect is_about(model.estimate(poisson(), [log([4, 9], [(0, 1), (1, 2)])]).log_likelihood, exact)
+  expect watching(model, [4]).wait([0, 2]) is some(wait) and wait.is_near(steps, 1e-12 * steps)
+}
+
 test "a stay needs a mode that the model has, and another to go to" {
   mode = each(3, -1, Int.max_value())
   expect open_model().with_stay(mode, 10.0) fails :stay_without_mode(mode)
