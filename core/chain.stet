@@ -171,8 +171,30 @@ pub fn Chain.typical_stay(self, mode: Mode) -> F64? {
   if stay.is_finite() { stay } else { none }
 }
 
+// A stay needs a way to end, and one of more than a step needs a way to go on.
+pub spec fn Topology.allows_stay(self, mode: Int, steps: F64) -> Bool {
+  0 <= mode < @mode_count
+    and steps.is_finite()
+    and steps >= 1.0
+    and (steps == 1.0 or not @forbidden.has(Transition { from: mode, to: mode }))
+    and any to in 0..@mode_count {
+      to != mode and not @forbidden.has(Transition { from: mode, to })
+    }
+}
+
+// All but the chances from this mode are exactly as they are in the other chain.
+pub spec fn Chain.differs_only_from(self, mode: Int, other: Chain) -> Bool {
+  identical(@topology, other.topology)
+    and identical(@initial, other.initial)
+    and every from, row in @transitions { from == mode or identical(row, other.transitions[from]) }
+}
+
 // Returns the chain in which this mode has a typical stay of this many steps.
 internal fn Chain.with_stay(self, mode: Int, steps: F64) -> Chain fails Problem {
+  claim succeeds == @topology.allows_stay(mode, steps)
+  claim if succeeds { result.differs_only_from(mode, self) }
+  claim if succeeds { (result.transitions[mode][mode] == 0.0) == (steps == 1.0) }
+
   size = @topology.mode_count
   if not (0 <= mode < size) { fail :stay_without_mode(mode) }
   if size == 1 { fail :only_one_mode }
@@ -187,7 +209,7 @@ internal fn Chain.with_stay(self, mode: Int, steps: F64) -> Chain fails Problem 
 
   // Subtracting the chance of leaving from 1 would lose digits for a stay of just over 1.
   transitions[mode][mode] = (steps - 1.0) / steps
-  Chain { ..self, transitions }
+  Chain { ..copy self, transitions }
 }
 
 // Adding the smallest float rounds up a chance that's below about 1e-307, and changes no other.

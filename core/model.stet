@@ -29,7 +29,23 @@ pub data Model<Parameters: Owned> { chain: Chain, modes: List<Parameters> }
 // it was never left.
 pub fn Model.with_stay<Parameters: Owned + Copy>(self, mode: Int, steps: F64) -> Model<Parameters>
     fails Problem {
-  Model { chain: @chain.with_stay(mode, steps), modes: @modes }
+  claim succeeds == @chain.topology.allows_stay(mode, steps)
+  claim if succeeds { identical(result.modes, @modes) }
+  claim if succeeds { result.chain.differs_only_from(mode, @chain) }
+  claim if succeeds {
+    (result.chain.transitions[mode][mode] == 0.0) == (steps == 1.0)
+  }
+
+  // No stay opens a transition that's forbidden.
+  claim if succeeds {
+    every move in @chain.topology.forbidden {
+      if move.from < @modes.size and move.to < @modes.size {
+        result.chain.transitions[move.from][move.to] == 0.0
+      }
+    }
+  }
+
+  Model { chain: @chain.with_stay(mode, steps), modes: copy @modes }
 }
 
 // What a model says about some sequences.

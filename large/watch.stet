@@ -53,7 +53,19 @@ fn look_a_billion_ahead() {
   check("the wait", watch.wait([9]) else panic("there's no wait"), 12.0, 1e-9)
 }
 
+// Each of the first nine stages is set to last a billion steps.
+fn look_past_long_stays() {
+  stages = List.filled_by(10, stage => Size(stage))
+  var model = wear_model(stages.map(stage => Int(stage)), stages)
+  for stage in 0..9 { model = model.with_stay(stage, 1e9) }
+  var watch = Watch(model, score)
+  watch.miss(label: 0)
+  check("the risk", watch.risk([1], 1_000_000_000), 1.0 - (-1.0).exp(), 1e-7)
+  check("the wait", watch.wait([9]) else panic("there's no wait"), 9e9, 1e-3)
+}
+
 fn main() {
   watch_a_million()
   look_a_billion_ahead()
+  look_past_long_stays()
 }
