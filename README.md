@@ -60,6 +60,12 @@ fn main() {
 
     Console.print("worn within a week: {watch.risk([1], 7).to_fixed(2)}")
     if watch.wait([1]) is some(days) { Console.print("worn in {days.to_fixed(1)} days") }
+
+    // These logs were short, and a machine is known to stay sound for about 25 days.
+    corrected = fit.model_for_new_sequences().with_stay(0, 25.0)
+    var fresh = Watch(corrected, score)
+    fresh.observe(0, label: 0)
+    Console.print("a sound one wears within a week: {fresh.risk([1], 7).to_fixed(2)}")
   }
 }
 ```
@@ -75,6 +81,7 @@ new: [1, 1, 1]
 worn now: 0.55
 worn within a week: 0.93
 worn in 2.5 days
+a sound one wears within a week: 0.25
 ```
 demo/main.stet is a larger example, whose observations are records. Build it with
 `stet build demo/main.stet -o tmp/demo`.
@@ -85,10 +92,11 @@ demo/main.stet is a larger example, whose observations are records. Build it wit
 | `fit(family, sequences, mode_count, edit rng, forbidden, options)` | Returns a `Fit`. The last two arguments are optional. |
 | `compare(family, sequences, mode_counts, edit rng, forbidden, options)` | Returns a `Comparison`, with its `fits`, the `recommended()` one and any `unfitted` counts. It prints as a table. |
 | `model.estimate(family, sequences)` | Gives the probabilities and the likelihood of some sequences. For new ones, use `fit.model_for_new_sequences()` as the model. |
+| `model.with_stay(mode, steps)` | Returns a new model, in which the mode has the typical stay that you give (see below). |
 | `Watch(model, score)` | Starts a watch, which follows one sequence as it happens and looks ahead (see below). |
 | `likeliest_mode(row)` | Picks the likeliest mode from one step's probabilities. |
 
-The first three fail with a `Problem` that says what's wrong, such as labels that need a forbidden
+The first four fail with a `Problem` that says what's wrong, such as labels that need a forbidden
 transition. Sequences, steps and modes are numbered from 0.
 
 | In a `Fit` | What it is |
@@ -175,6 +183,24 @@ on the last day of each log has none.
 `model.chain.typical_stay(mode)` goes by a model's chances alone, so it can give a number that no
 data supports. That goes for the model for new sequences too.
 
+## Setting a stay
+If you know how long a mode lasts better than your logs do, `model.with_stay(mode, steps)` returns a
+new model with that typical stay, which needn't be whole. The old model is unchanged. You can
+estimate or watch with the new one, or set another stay in it.
+- The chance of leaving the mode is 1/`steps`, and the chance of staying is the rest. So a stay of 1
+  is always left at once. A very long one, such as 1e20, keeps its leading digits.
+- The chance of leaving is shared among the other modes in proportion to their old chances from that
+  mode, however small. If those are all 0, it's shared evenly among the ones that you didn't forbid.
+- The parameters, the starting chances and the chances from the other modes are exactly as they were.
+
+**A stay that you set is your word, and not evidence.** So no fit's counts, rating or typical stays
+change, and nor does its `model_for_new_sequences()`. To use both, set the stay in that model, as the
+example does. Read it back with `model.chain.typical_stay(mode)`.
+
+It fails with a `Problem` for a mode that the model lacks, a model with only one mode, and a stay
+that's below 1, infinite or NaN. A forbidden transition stays forbidden, so it also fails if you
+forbade every way out of the mode, or if you forbade staying in it and the stay is above 1.
+
 ## Good to know
 - **Baum-Welch finds a local best.** If few of `fit.starts` are near `fit.rating`, raise `starts`.
   That's likely with more than about ten modes.
@@ -238,6 +264,14 @@ These hold for a watch.
 - A set of modes is refused exactly when it's empty or has a mode that the model lacks.
 - Each list that it keeps has one item for each mode, however many steps it has taken.
 
+These hold for `with_stay`.
+- It's refused in just the cases that "Setting a stay" lists. Which problem it names is only tested.
+- The parameters, the starting chances, the forbidden transitions and the chances from the other
+  modes are exactly as they were.
+- A forbidden transition's chance is still exactly 0, and the chance of staying is 0 just when the
+  stay is 1. That the model has the stay that you set, and that its chances from that mode add up to
+  1, are only tested.
+
 The proofs are about the calls that return, and are checked for the types that the package and its
 programs use. They don't say that a fit or a step is ever accepted, or that a fit is a good one.
 
@@ -264,6 +298,8 @@ programs use. They don't say that a fit or a step is ever accepted, or that a fi
 - Forecasts, risks and waits match those from going one step at a time, and keep their digits for
   rare switches. A forecast adds up to 1 at any horizon. A wait is none just when some path can get
   to a mode that doesn't lead to the set.
+- A stay that you set is the model's typical stay, from 1 up to the largest float. The chances from
+  that mode add up to 1 and keep their proportions, and a switch that was possible stays possible.
 
 `stet test --scripts` includes the million steps, which test/large.sh runs through large/main.stet,
 and test/watch.sh through large/watch.stet.
