@@ -223,57 +223,57 @@ forbade every way out of the mode, or if you forbade staying in it and the stay 
   than the data has can take ten times the iterations.
 
 ## What's proved
-These hold for every fit that `fit` or `compare` returns.
-- A forbidden transition's chance is exactly 0. If one names a mode beyond the largest count, you
-  get no fit.
-- The model for new sequences has the fit's parameters and forbidden transitions. Those transitions
-  have a chance of exactly 0 in it, and every other transition and every start has a chance above 0.
-  That rests on the fit's counts being in range, which is checked on every call. The size of each
-  chance is only tested.
+Two limits apply to all of these rules.
+- **That the numbers are right is only tested.** That goes for the size of each probability,
+  likelihood, count, chance, stay and wait, beyond what a rule says of it.
+- **Nothing proves that a fit is a good one,** or that a fit or a step is ever accepted. "Best" means
+  the best that the search found, so the recommendation can miss a mode that your data has.
+
+For every fit that `fit` or `compare` returns:
+- A forbidden transition's chance is exactly 0. If one names a mode beyond the largest count that you
+  asked for, you get no fit.
 - Every step has a probability for each mode. A labeled step's are exactly 1 for its label and 0
   for the other modes. That goes for `estimate` too.
-- No transition is counted between sequences, in a fit or by `estimate`. Each count is exactly the
-  sum of one term for each pair of neighboring steps within a sequence, so a mode that only has
-  probability at first steps has a count of 0 from every mode. Unless you allow no iterations, the
-  fit's chances are made from such counts, under an earlier model. That each term is the right
-  size, and that the chances are in proportion to the counts, is only tested.
+- No transition is counted between sequences, in a fit or by `estimate`: each count adds up only
+  pairs of neighboring steps within a sequence. The fit's chances are learned from such counts,
+  unless you allow no iterations.
 - The probabilities, counts and likelihood are just what `estimate` gives for the fit's own model.
-  That `estimate`'s numbers are right is only tested.
 - The rating says that every mode is used exactly when each is the likeliest at `min_steps` steps or
-  more, by the fit's own probabilities. Its penalty is that of your `criterion`, for the number of
-  steps and the model's free parameters.
-- `starts` and `failed_starts` together list as many starts as you asked for. If any is rated as
-  using every mode, the fit has the best penalized likelihood of those. Otherwise no start is
-  likelier than the fit.
-- `typical_stays()` has none for a mode exactly when the departures in the fit's `counts` come to
-  less than one half. Adding up those departures, and a stay's length, are only tested.
+  more. Its size penalty is the one that your `criterion` gives.
+- Every start that you asked for is listed, in `starts` or `failed_starts`. The fit has the best
+  penalized likelihood of the starts that are rated as using every mode. If there are none, it's the
+  likeliest start.
+- `typical_stays()` has none for a mode exactly when the fit's `counts` have less than half a
+  departure from it. Adding up those departures is only tested.
+- The model for new sequences has the fit's parameters. A forbidden transition's chance is exactly 0
+  in it, and every other transition and every start has a chance above 0. That rests on the fit's
+  counts being in range, which is checked on every call.
 
-These hold for a comparison, as `compare` returns it.
+For a comparison, as `compare` returns it:
 - It has at least one fit, and a fit or a problem for each count that you asked for.
-- `recommended()` uses every mode, by its own probabilities, and has the best penalized likelihood
-  among the fits that do. It's none exactly when there's no such fit.
+- `recommended()` uses every mode, and has the best penalized likelihood among the fits that do. It's
+  none exactly when there's no such fit.
 
-These hold for a watch.
+For a watch:
 - A labeled step's probabilities are exactly 1 for its label and 0 for the other modes.
 - A step that's refused changes nothing. Which steps are refused is only tested.
 - A mode's probability or forecast, or a set's risk, is exactly 0 if it needs a forbidden transition,
-  given the starting chances and the labels so far. The size of every other chance is only tested,
-  and so is the wait.
-- Every forecast and risk is from 0 to 1. That rests on the model's chances and each total being in
+  given the starting chances and the labels so far. When a wait is none is only tested.
+- Every forecast and risk is from 0 to 1. That rests on the model's chances and their totals being in
   range, which is checked on every call.
 - A set of modes is refused exactly when it's empty or has a mode that the model lacks.
-- Each list that it keeps has one item for each mode, however many steps it has taken.
+- Its lists don't grow, however many steps it takes.
 
-These hold for `with_stay`.
+For `with_stay`:
 - It's refused in just the cases that "Setting a stay" lists. Which problem it names is only tested.
 - The parameters, the starting chances, the forbidden transitions and the chances from the other
   modes are exactly as they were.
-- A forbidden transition's chance is still exactly 0, and the chance of staying is 0 just when the
-  stay is 1. That the model has the stay that you set, and that its chances from that mode add up to
-  1, are only tested.
+- A forbidden transition's chance is still exactly 0.
+- The chance of staying is 0 exactly when the stay is 1. The rest is only tested: that the model has
+  the stay that you set, and that the mode's chances add up to 1 and keep their proportions.
 
-The proofs are about the calls that return, and are checked for the types that the package and its
-programs use. They don't say that a fit or a step is ever accepted, or that a fit is a good one.
+The proofs are about calls that return, so they don't rule out a panic. They're checked for the types
+of observations and parameters that this package and its programs use, which may not include yours.
 
 ## What's only tested
 - The probabilities, likelihoods and expected transitions match those from weighing every path of
