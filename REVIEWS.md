@@ -79,3 +79,96 @@ I saw each of these. They're deliberate or documented, but could hurt a user.
   starts were near the fit, so the README's sign showed it.
 - **Many labeled modes are slow.** With every step labeled, 240 modes and 720 steps took 72 seconds,
   or about 100 estimates. All 20 starts gave the same likelihood.
+
+## 2027-01-08, a second review, at 29f5ec5
+I looked where the first didn't, from a project of my own that adds the package with `stet add`. The
+code hasn't changed, so bugs 1 and 2 are still open.
+- These were fitted as well as their true models: modes that differ only in spread, a loaded die,
+  200 symbols, rare spikes, a narrow mode between two wide ones, a weekly cycle, modes that can't be
+  stayed in, two modes that only their order tells apart, and logs that each keep to one mode.
+- 100,000 steps take 2 to 4 seconds, whether they're one log, 1000 logs or 100,000. Texts work as
+  observations, and Maps as parameters.
+- I also tried 2 to 30 stages that run one way, `min_steps` with a glitch, and modes that can only
+  produce a range of readings. Both new bugs came from the last of those.
+
+Both use the default options, this log and this score:
+```stet
+log = Sequence { observations: List.filled_by(200, i => i % 6 + if i < 100 { 1 } else { 101 }) }
+
+data Range { low: Int, high: Int }
+
+fn score(mode: Range, x: Int) -> F64 {
+  if mode.low <= x <= mode.high { -F64(mode.high - mode.low + 1).ln() } else { -F64.infinity() }
+}
+```
+The first 100 readings are from 1 to 6, and the rest are from 101 to 106. What's impossible is scored
+as negative infinity, as the README advises.
+
+### Bug 3: modes that have a range are never told apart, and one mode is recommended with no warning
+**Input.** This `refit` is exact: it gives the highest weighted sum of scores, as `Family` asks.
+```stet
+fn refit(xs: [Int], weights: [F64]) -> Range? {
+  var seen = List<Int>()
+  for at, x in xs { if weights[at] > 0.0 { seen.push(x) } }
+  Range { low: try seen.min(), high: try seen.max() }
+}
+
+var rng = random.new(1)
+regimes.compare(Family { score, refit, parameter_count: 2 }, [log], [1, 2], edit rng)
+```
+**Right answer.** Two modes, of 1 to 6 and 101 to 106. A fit with every step labeled finds them, and
+its `estimate` of the unlabeled log has a log-likelihood of -364.0. That's -382.5 with the penalty,
+which beats one mode by 555.
+
+**What it did.**
+```text
+modes  parameters  log-likelihood  penalized  notes
+    1           2          -932.7     -938.0  recommended
+    2           7          -932.7     -951.2
+```
+Both modes of the second fit are 1 to 106. It's marked as converged, and all 20 starts agree, so the
+README's sign of a local best doesn't show. Seeds 2 to 10 recommend one mode too, and with 1000
+starts all 1000 agree. Unlike bug 1, it needs no long log and no faint difference.
+- Labels hardly help. With all but steps 50 and 150 labeled, the modes are 1 to 101 and 3 to 106, and
+  the log-likelihood is -931.6.
+- Ranges that overlap fare no better. 500 random rolls, of a die with 6 sides and one with 20, got
+  one mode, and the two-mode fit was 234 short of the true model.
+- One bound is enough. Take delays that are a minimum plus an exponential wait with a mean of 5,
+  where one mode's minimum is 10 and the other's is 50. On 500 steps, the recommended fit gave both a
+  minimum of 10, and one a mean wait of 42. It was 511 short, and again all 20 starts agreed.
+
+### Bug 4: a fully labeled log is refused if no one mode could produce all of it
+**Input.** Each mode now covers just six numbers, like a level that's read with a bounded error.
+Label the log's first 100 steps 0 and the rest 1, and `fit` two modes with this:
+```stet
+fn refit_six(xs: [Int], weights: [F64]) -> Range? {
+  range = try refit(xs, weights)
+  if range.high - range.low > 5 { none } else { Range { low: range.low, high: range.low + 5 } }
+}
+```
+**Right answer.** The same two modes, with a log-likelihood of -364.0. The labels leave only one path,
+and `refit_six` gives each mode from its own steps. README.md says that small requests are fitted if
+their labels and forbidden transitions can be met. NOTES.md says that a failure that only comes while
+a guess ignores the labels doesn't count.
+
+**What it did.** It failed with "the refit function found no parameters for mode 0". If `refit_six`
+never returns none, and always gives the six numbers from `range.low`, it fails with "the scores,
+labels and transitions leave no possible mode for step 100 of sequence 0". Both blame a request that
+can be met.
+
+### For the owner to decide
+I saw each of these, with the README's Poisson functions. They're deliberate or documented, but could
+hurt a user.
+- **With `min_steps` above 1, one glitch can leave one mode as the recommendation.** Take 600 steps
+  that go through 1, 8 and 20 in runs of 50, and make step 300 read 9999. With a `min_steps` of 2,
+  comparing 1 to 5 modes recommends one, at -56818, over four, at -1200. Every larger fit gives the
+  glitch a mode of its own, and is marked as having an unused mode. That follows rule 4.
+- **Forbidding what truly never happens can make a fit much worse.** Take 12 stages of 20 steps, in
+  which stage n reads 10n², from 1 to 12. With nothing forbidden, all of 10 seeds found them. With
+  only staying and going on to the next stage allowed, none did, and they were 189 to 939 short. With
+  10 stages, 3 did. The README's sign shows it, and 1000 starts cure those two, but not 16 stages.
+- **One-way stages that look alike are missed with only a few modes.** With 100 steps each of 1, 9, 1,
+  9 and 1, and going back forbidden, 5 of 10 seeds were about 362 short. 500 starts found them.
+- **Bug 1 has a relative that needs no rare faults.** In 20,000 random steps whose rate goes from 1 to
+  1.2 halfway, with going back forbidden, 2 of 10 logs got one mode. Their two-mode fits were over 70
+  short, with all 20 starts agreeing. Here 500 starts do cure it, and so does forbidding nothing.
