@@ -1,9 +1,7 @@
 # Notes
 
 ## Open questions about the spec
-- What should setting a stay do where it would give a forbidden transition a chance? The ticket
-  doesn't say, so rule 1 wins. An even share goes only to the modes that may follow. A mode that I've
-  forbidden to leave gets no stay, and one that I've forbidden to stay in gets none but 1.
+None.
 
 ## Rules that must always hold
 1. A transition that I forbid has a probability of exactly zero, in the model for new sequences too,
@@ -44,7 +42,7 @@
   but never the most, isn't used.
 - A mode that's a copy of another can count as used.
 - A step with a vast score in every mode, such as -1e30, is accepted.
-- A typical stay that's too long for a float is infinity.
+- A stay that's too long for a float is infinity among a fit's typical stays. A model's own is none.
 - The size penalty is BIC, with the number of steps as the sample size. AIC is an option.
 - Labels and forbidden transitions name modes by number, whatever the number of modes. A count
   that's too small for a label gets no fit, since the label would be lost. A forbidden transition

@@ -181,7 +181,8 @@ None means that the data shows no stay ending, not that none ever can. A breakdo
 on the last day of each log has none.
 
 `model.chain.typical_stay(mode)` goes by a model's chances alone, so it can give a number that no
-data supports. That goes for the model for new sequences too.
+data supports. That goes for the model for new sequences too. It's none for a mode that's never left,
+and also for a stay that's too long for a float: only a fit's typical stays can be infinity.
 
 ## Setting a stay
 If you know how long a mode lasts better than your logs do, `model.with_stay(mode, steps)` returns a
@@ -192,6 +193,10 @@ estimate or watch with the new one, or set another stay in it.
 - The chance of leaving is shared among the other modes in proportion to their old chances from that
   mode, however small. If those are all 0, it's shared evenly among the ones that you didn't forbid.
 - The parameters, the starting chances and the chances from the other modes are exactly as they were.
+
+**For a mode that your logs never left, those old chances may rest on no data.** In a fit's own model
+they can be leftovers of training, such as 1e-26 and 1e-97, and every exit then goes to the first.
+Set the stay in the model for new sequences, which shares such exits about evenly.
 
 **A stay that you set is your word, and not evidence.** So no fit's counts, rating or typical stays
 change, and nor does its `model_for_new_sequences()`. To use both, set the stay in that model, as the
@@ -210,6 +215,9 @@ forbade every way out of the mode, or if you forbade staying in it and the stay 
 - **For missing observations,** use an optional type. Score none as 0, and skip it in `refit`.
 - **Include 1 among the counts that you compare.** A mode that's a copy of another can count as used,
   so comparing only 2 and 3 modes on constant data can recommend 2 that are alike.
+- **With `min_steps` above 1, a single glitch can leave one mode as the recommendation.** Every larger
+  fit may give the glitch a mode of its own, which then counts as unused. So look in the table for a
+  far better fit that "has an unused mode", and if there's one, treat the glitch as missing.
 - **Score what's impossible as negative infinity,** and not as a number like -1e30. A step with a
   vast score in every mode is accepted, but it swamps the likelihood, so training stops early and too
   few modes are recommended.
