@@ -1,4 +1,4 @@
-// Two families and some simulated data, for the tests to share.
+// Some families and some simulated data, for the tests to share.
 
 import math
 import random
@@ -49,6 +49,35 @@ pub fn poisson() -> Family<Int, F64> {
 pub fn log(faults: [Int], labels: [(Size, Size)] = []) -> Sequence<Int> {
   Sequence { observations: faults, labels: Map.of_pairs(labels) }
 }
+
+// A mode that can only produce the whole numbers from `low` to `high`.
+pub data Range { low: Int, high: Int }
+
+fn score_range(mode: Range, x: Int) -> F64 {
+  if mode.low <= x <= mode.high { -F64(mode.high - mode.low + 1).ln() } else { -F64.infinity() }
+}
+
+fn refit_range(xs: [Int], weights: [F64]) -> Range? {
+  var seen = List<Int>()
+  for at, x in xs {
+    if weights[at] > 0.0 { seen.push(x) }
+  }
+
+  Range { low: try seen.min(), high: try seen.max() }
+}
+
+fn refit_six(xs: [Int], weights: [F64], is_strict: Bool) -> Range? {
+  Range { low, high } = try refit_range(xs, weights)
+  if is_strict and high > low + 5 { none } else { Range { low, high: low + 5 } }
+}
+
+// Each mode covers just six numbers. A strict refit declines readings that are further apart.
+pub fn six_numbers(is_strict: Bool) -> Family<Int, Range> {
+  Family { score: score_range, refit: refit_six(_, _, is_strict), parameter_count: 2 }
+}
+
+// Has 100 readings from 1 to 6, and then 100 from 101 to 106.
+pub fn two_levels() -> Sequence<Int> { log(List.filled_by(200, t => 1 + t % 6 + t / 100 * 100)) }
 
 pub fn transitions(pairs: [(Size, Size)]) -> List<Transition> {
   pairs.map(((from, to)) => Transition { from, to })
