@@ -35,6 +35,9 @@ None.
 16. When I set a mode's stay, the model that I get has that typical stay, up to rounding, and its
     chances from that mode add up to 1.
 17. Nothing else in that model differs from the one that I gave, which is unchanged.
+18. If I label every step, and each mode has some, each mode is what my refitting gives for its own
+    steps alone, once I allow an iteration. That fit is never refused over parameters made from other
+    steps.
 
 ## Other rules
 - A mode is used when it's the likeliest mode of at least one step, with a tie going to the lower

@@ -294,6 +294,8 @@ of observations and parameters that this package and its programs use, which may
   every path.
 - Small requests are fitted if their labels and forbidden transitions can be met, and refused if not.
   A refusal names the right problem and place.
+- If every step is labeled, and each mode has some, each mode is what `refit` gives for its own steps
+  alone. It needn't be able to produce the others.
 - With an exact `refit`, no iteration lowers the likelihood.
 - Training stops just when `stopping` says, and `iterations` and `is_converged` report that. A fall
   by more than the tolerance isn't convergence.

@@ -32,7 +32,19 @@ pub fn guess<Observation: Owned + Copy, Parameters: Owned + Copy>(
 
   claim if succeeds { identical(result.chain.topology, topology) }
 
-  is_labeled = dataset.sequences.any(sequence => not sequence.labels.is_empty())
+  // If the labels say everything, no other step gets any weight, since a mode may not stretch to
+  // it.
+  size = dataset.observations.size
+  labeled = labeled_steps(dataset, topology.mode_count)
+  if labeled.sum(steps => steps.size) == size and not labeled.any(steps => steps.is_empty()) {
+    modes = List.filled_by(
+      labeled.size,
+      mode => dataset.refit(mode, focused_on(labeled[mode], size, 0.0)),
+    )
+    return Model { chain: guess_chain(topology, edit rng), modes }
+  }
+
+  is_labeled = labeled.any(steps => not steps.is_empty())
   is_restricted = topology.forbidden.any(each => max(each.from, each.to) < topology.mode_count)
   modes = if (is_labeled or is_restricted) and rng.chance(share_renumbered) {
     // A mode can collapse just for want of its labels, which is no reason to lose the start.
