@@ -6,6 +6,8 @@ import ./samples { listed_score, numbered, random_chain, random_score }
 
 fn never_refit(_observations: [List<F64>], _weights: [F64]) -> Int? { none }
 
+const listed = Family { score: listed_score, refit: never_refit, parameter_count: 0 }
+
 // Says whether a step would take the log-likelihood to exactly the lowest float. Whether an
 // estimate overflows there depends on its rounding.
 fn is_on_the_brink(watch: Watch<List<F64>, Int>, scores: List<F64>, label: Mode?) -> Bool {
@@ -19,7 +21,6 @@ fn is_on_the_brink(watch: Watch<List<F64>, Int>, scores: List<F64>, label: Mode?
 fn expect_agreement(edit rng: random.Rng, draw: fn(edit random.Rng) -> F64) -> List<Problem> {
   model = numbered(random_chain(edit rng))
   modes = model.modes.size
-  family = Family { score: listed_score, refit: never_refit, parameter_count: 0 }
   var watch = Watch(model, listed_score), accepted = Sequence<List<F64>> { observations: [] }
   var refusals = List<Problem>(), largest = 0.0
   for _ in 0..12 {
@@ -31,7 +32,7 @@ fn expect_agreement(edit rng: random.Rng, draw: fn(edit random.Rng) -> F64) -> L
     if label is some(mode) { tried.labels[watch.steps] = mode }
 
     before = copy watch
-    estimate = model.estimate(family, [tried]) catch why {
+    estimate = model.estimate(listed, [tried]) catch why {
       if why is :overflow(_) and is_on_the_brink(watch, scores, label) { break }
       expect watch.observe(scores, label) fails why
       if is_missed { expect watch.miss(label) fails why }
@@ -119,6 +120,55 @@ test "two modes that fall far behind a third keep the difference between them" {
   expect watch.latest is some(step) and step.probabilities[1].is_near(exact, 1e-12)
 }
 
+// Adds a last mode, which can be neither entered nor left.
+fn with_rival(chain: Chain) -> Model<Int> {
+  size = chain.initial.size
+  transitions = chain.transitions.map(row => row + [0.0]) + [List.filled(size, 0.0) + [1.0]]
+  model_of(chain.initial + [1.0], transitions)
+}
+
+test "a mode that loses in the end changes nothing, however far or long it led" (seed: u32) {
+  var rng = random.new(seed)
+  chain = random_chain(edit rng)
+  spread = 10.0.pow(-3.0 * rng.float())
+  scores = List.filled_by(300, _ => chain.initial.map(_ => spread * rng.normal()))
+  alone = numbered(chain).estimate(listed, [Sequence { observations: scores }])
+
+  // The rival gains on the others for a while, and loses it all and more at the last step.
+  gain = 10.0.pow(13.0 * rng.float())
+  gaining_steps = 1 + rng.below(299)
+  observations = List.filled_by(300, step => {
+    scores[step] + [if step == 299 { -1e20 } else if step < gaining_steps { gain } else { 0.0 }]
+  })
+
+  model = with_rival(chain)
+  found = model.estimate(listed, [Sequence { observations }])
+  expected = alone.probabilities[0].map(row => row + [0.0])
+  expect are_near(found.probabilities[0], expected)
+  expect are_near(
+    found.counts.transitions[..chain.initial.size],
+    alone.counts.transitions.map(row => row + [0.0]),
+  )
+
+  var watch = Watch(model, listed_score)
+  for observation in observations { watch.observe(observation) }
+  expect watch.latest is some(step) and are_near([step.probabilities], [expected[299]])
+}
+
+test "the faintest evidence adds up, at any distance behind" {
+  model = isolated(3)
+  lead = each(0.0, 30.0, 400.0, 1e4, 1e9)
+  var observations = List.filled(10_001, [0.0, 1e-14, 0.0].list())
+  observations[0] = [0.0, 0.0, lead]
+  observations.push([0.0, 0.0, -1e20])
+
+  var watch = Watch(model, listed_score)
+  for observation in observations { watch.observe(observation) }
+  latest = watch.latest else panic("there's a step")
+  rows = model.estimate(listed, [Sequence { observations }]).probabilities[0]
+  for row in rows + [latest.probabilities] { expect row[1].is_near(0.5 + 2.5e-11, 2e-12) }
+}
+
 test "modes that are level to 16 digits after a wild reading are still told apart" {
   var watch = Watch(isolated(4), listed_score)
   watch.observe([0.0, -1e6, 0.3.ln(), 0.7.ln()])
@@ -187,7 +237,6 @@ test "a gap between two modes that's too wide for a float refuses nothing" {
 
 test "whatever an estimate accepts, a watch does, even with scores near the highest float" {
   var rng = random.new(1), accepted = 0
-  family = Family { score: listed_score, refit: never_refit, parameter_count: 0 }
   for _ in 0..1000 {
     model = numbered(random_chain(edit rng))
     var watch = Watch(model, listed_score), sequence = Sequence<List<F64>> { observations: [] }
@@ -199,7 +248,7 @@ test "whatever an estimate accepts, a watch does, even with scores near the high
       })
 
       sequence.observations.push(scores)
-      _ = model.estimate(family, [sequence]) catch _ { break }
+      _ = model.estimate(listed, [sequence]) catch _ { break }
       watch.observe(scores)
       expect watch.latest is some(step) and step.probabilities.sum().is_near(1.0, 1e-9)
       accepted += 1
