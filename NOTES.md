@@ -11,8 +11,9 @@ None.
 4. The recommended model has the best size-penalized likelihood among the fits that use every mode.
    If no fit does, nothing is recommended.
 5. The probabilities and the likelihood that I get are those of the model that I get, however long
-   or unlikely my sequences are. When two outliers in one sequence disagree, the probabilities are
-   exact to about 16 digits of their scores.
+   or unlikely my sequences are. So are an estimate's probabilities, up to rounding, at every step,
+   however far behind a mode has been. When outliers in one sequence disagree, that rounding is at
+   about the 30th digit of their scores.
 6. If my refit function finds the best parameters for its weights, no iteration makes the fit worse.
 7. The same data and random numbers give me the same answer.
 8. A fit gives me a typical stay for a mode exactly when it expects at least half a departure from

@@ -221,9 +221,9 @@ forbade every way out of the mode, or if you forbade staying in it and the stay 
 - **Score what's impossible as negative infinity,** and not as a number like -1e30. A step with a
   vast score in every mode is accepted, but it swamps the likelihood, so training stops early and too
   few modes are recommended.
-- **When two outliers in one sequence disagree,** the probabilities are exact to about 16 digits of
-  their scores. If each favors a different mode by about 1e13, and no path can have both, the steps
-  between them can be off by 0.0003. At 1e17, their modes can come out as equally likely.
+- **When outliers in one sequence disagree,** the steps between them are exact to about 30 digits of
+  their scores. So if some favor one mode by about 1e30, later ones overrule it, and no path can suit
+  both, the other modes can come out as equally likely.
 - **`likeliest_mode` looks at one step.** Where the model is unsure, its picks for two neighboring
   steps can be a forbidden pair, though no path that the model allows has both.
 - **Time** grows with the steps, starts and iterations, and with the square of the modes. On four
@@ -290,6 +290,8 @@ of observations and parameters that this package and its programs use, which may
 - The chances for new sequences follow the rule above, and labels that show any start or allowed
   switch are accepted. Logs cut from the middle of simulated lives mostly get the right first mode.
 - On a million steps, the probabilities and the likelihood match the textbook algorithm's.
+- A mode that leads and then loses changes no other mode's probabilities, in an estimate or a watch.
+  That's tried with leads of up to 1e13 a step, and on a million steps.
 - The modes that have a typical stay are those with half a departure or more, as found by weighing
   every path.
 - Small requests are fitted if their labels and forbidden transitions can be met, and refused if not.

@@ -2,22 +2,24 @@
 
 import ./chain { Chain }
 import ./inference { smallest_safe_sum }
+import ./logarithms { Precise }
 
 // Adds one term to `total` for each pair of neighboring steps, starting with the last pair. That
 // order matters only to the rounding.
 pub spec fn plus_pairs(
   total: F64,
   chain: Chain,
-  log_beliefs: [List<F64>],
+  log_beliefs: [Precise],
   probabilities: [List<F64>],
   from: Int,
   to: Int,
 ) -> F64 {
   claim if only_starts(probabilities, to) { identical(result, total) }
 
-  if log_beliefs.size < 2 or probabilities.size < 2 { return total }
-  later = plus_pairs(total, chain, log_beliefs[1..], probabilities[1..], from, to)
-  plus_pair(later, chain, log_beliefs[0], probabilities[1], from, to)
+  size = chain.topology.mode_count
+  if log_beliefs.size < size or probabilities.size < 2 { return total }
+  later = plus_pairs(total, chain, log_beliefs[size..], probabilities[1..], from, to)
+  plus_pair(later, chain, log_beliefs[..size], probabilities[1], from, to)
 }
 
 // The mode has no probability at any step but the first.
@@ -30,7 +32,7 @@ pub spec fn only_starts(probabilities: [List<F64>], mode: Int) -> Bool {
 pub spec fn plus_pair(
   total: F64,
   chain: Chain,
-  log_beliefs: [F64],
+  log_beliefs: [Precise],
   next: [F64],
   from: Int,
   to: Int,
@@ -43,7 +45,7 @@ pub spec fn plus_pair(
 
 // Weighs each mode that may be left by its belief and its chance of going to `to`. If those weights
 // are too small to be safe, they're taken relative to the largest.
-pub spec fn ways_into(chain: Chain, log_beliefs: [F64], to: Int) -> [F64] {
+pub spec fn ways_into(chain: Chain, log_beliefs: [Precise], to: Int) -> [F64] {
   opaque
 
   if log_beliefs.size != chain.transitions.size or not (0 <= to < log_beliefs.size) { return [] }
@@ -52,19 +54,21 @@ pub spec fn ways_into(chain: Chain, log_beliefs: [F64], to: Int) -> [F64] {
   less_peak(log_ways_into(chain, log_beliefs, to)).map(logarithm => logarithm.exp())
 }
 
-pub spec fn plain_ways_into(chain: Chain, log_beliefs: [F64], to: Int) -> [F64] {
+pub spec fn plain_ways_into(chain: Chain, log_beliefs: [Precise], to: Int) -> [F64] {
   require log_beliefs.size == chain.transitions.size, 0 <= to < log_beliefs.size
 
   range_list(0, log_beliefs.size).map(from => log_beliefs[from].exp() * chain.transitions[from][to])
 }
 
-pub spec fn log_ways_into(chain: Chain, log_beliefs: [F64], to: Int) -> [F64] {
+pub spec fn log_ways_into(chain: Chain, log_beliefs: [Precise], to: Int) -> [Precise] {
   require log_beliefs.size == chain.transitions.size, 0 <= to < log_beliefs.size
 
-  range_list(0, log_beliefs.size).map(from => log_beliefs[from] + chain.transitions[from][to].ln())
+  range_list(0, log_beliefs.size)
+    .map(from => log_beliefs[from].plus(chain.transitions[from][to].ln()))
 }
 
-pub spec fn less_peak(logarithms: [F64]) -> [F64] {
+pub spec fn less_peak(logarithms: [Precise]) -> [Precise] {
   peak = logarithms.max() else return logarithms
-  if peak == -F64.infinity() { logarithms } else { logarithms.map(logarithm => logarithm - peak) }
+  if peak.rounded == -F64.infinity() { return logarithms }
+  logarithms.map(logarithm => logarithm.minus(peak))
 }

@@ -2,10 +2,11 @@
 // ever sees two sequences, so no transition can be counted between them.
 //
 // One table, with a row for each step and a column for each mode, is rewritten in place. It starts
-// as scores, becomes log beliefs on the way forward, and becomes probabilities on the way back.
+// as scores, which give log beliefs on the way forward, and becomes probabilities on the way back.
 
 import ./chain { Chain, Counts, Mode }
 import ./counting { less_peak, log_ways_into, plain_ways_into, plus_pair, plus_pairs, ways_into }
+import ./logarithms { Precise, exact_sum }
 import ./problem { Position, Problem }
 
 // A sum of chances that's smaller than this may be missing terms that underflowed.
@@ -51,9 +52,9 @@ internal fn infer(
   }
 
   var rows = take scores
-  log_likelihood = forward(chain, edit rows, labels, sequence)
-  backward(chain, edit rows, labels, edit counts)
-  Inference { probabilities: rows, log_likelihood }
+  found = forward(chain, edit rows, labels, sequence)
+  backward(chain, found.log_beliefs, edit rows, labels, edit counts)
+  Inference { probabilities: rows, log_likelihood: found.log_likelihood }
 }
 
 pub spec fn keeps_labels(probabilities: [List<F64>], labels: Labels) -> Bool {
@@ -76,7 +77,7 @@ pub spec fn has_counted(
   after: [List<F64>],
   before: [List<F64>],
   chain: Chain,
-  log_beliefs: [List<F64>],
+  log_beliefs: [Precise],
   probabilities: [List<F64>],
 ) -> Bool {
   size = chain.topology.mode_count
@@ -90,38 +91,47 @@ pub spec fn has_counted(
   }
 }
 
-// Turns scores into log beliefs, and returns the log-likelihood. A belief is the chance of a mode
-// given the steps so far, relative to the likeliest one's. They're kept as logarithms because a
-// mode that can't be entered again may fall below the smallest float, and still turn out to be
-// right.
-fn forward(chain: Chain, edit rows: [List<F64>], labels: Labels, sequence: Size) -> F64 {
+// `log_beliefs` has one item for each mode at the first step, then at the second, and so on.
+data Forward { log_beliefs: List<Precise>, log_likelihood: F64 }
+
+// Works out the log beliefs from the scores. A belief is the chance of a mode given the steps so
+// far, relative to the likeliest one's. They're kept as logarithms because a mode that can't be
+// entered again may fall below the smallest float, and still turn out to be right.
+fn forward(chain: Chain, edit rows: [List<F64>], labels: Labels, sequence: Size) -> Forward {
   // A mode that's on no possible path mustn't be the likeliest. If an outlier put it far ahead, the
   // differences among the other modes would be rounded away for as long as it led.
   rule_out_unreachable(chain, edit rows, labels, sequence)
   rule_out_doomed(chain, edit rows)
 
-  var arrivals = Arrivals.new(chain.topology.mode_count), log_likelihood = 0.0
-  for step in 0..rows.size {
+  size = chain.topology.mode_count
+  var log_beliefs = List.filled(rows.size * size, Precise { rounded: 0.0 })
+  var arrivals = Arrivals.new(size), log_likelihood = 0.0
+  for step, scores in rows {
     at = Position { sequence, step }
-    edit row = rows[step]
+    edit row = log_beliefs[step * size..(step + 1) * size]
 
     // An outlier's scores can be so low that adding the chances to them would change nothing. So
     // they're first made relative to the best.
-    log_likelihood += subtract_peak(edit row) else fail Problem.impossible(at)
-    for mode in 0..row.size {
-      row[mode] += if step == 0 {
-        chain.initial[mode].ln()
+    best_score = scores.max() else panic("there's always a mode")
+    log_likelihood += best_score
+    for mode, score in scores {
+      log_chance = if step == 0 {
+        Precise { rounded: chain.initial[mode].ln() }
       } else {
         arrivals.log_total(chain, mode)
       }
+
+      row[mode] = log_chance.add(exact_sum(score, -best_score))
     }
 
-    log_likelihood += subtract_peak(edit row) else fail Problem.impossible(at)
+    peak = subtract_peak(edit row) else fail Problem.impossible(at)
+    log_likelihood += peak.rounded
     if not log_likelihood.is_finite() { fail Problem.overflow(at) }
     arrivals.leave_from(row)
   }
 
-  if rows.is_empty() { 0.0 } else { log_likelihood + arrivals.beliefs.sum().ln() }
+  if not rows.is_empty() { log_likelihood += arrivals.beliefs.sum().ln() }
+  Forward { log_beliefs, log_likelihood }
 }
 
 // Scores a mode as impossible at each step where it breaks a label, or no path leads to it. Fails
@@ -170,35 +180,43 @@ internal fn log_beliefs_of(
   take scores: List<List<F64>>,
   labels: Labels,
   sequence: Size,
-) -> List<List<F64>>? {
+) -> List<Precise>? {
   var rows = take scores
-  _ = forward(chain, edit rows, labels, sequence) catch _ { return none }
-  rows
+  found = forward(chain, edit rows, labels, sequence) catch _ { return none }
+  found.log_beliefs
 }
 
-// Turns log beliefs into probabilities. The probability of each mode at the following step is
-// divided among the modes that it may have come from, and each part is an expected transition.
-fn backward(chain: Chain, edit rows: [List<F64>], labels: Labels, edit counts: Counts) {
+// Fills the rows with probabilities. The probability of each mode at the following step is divided
+// among the modes that it may have come from, and each part is an expected transition.
+fn backward(
+  chain: Chain,
+  log_beliefs: [Precise],
+  edit rows: [List<F64>],
+  labels: Labels,
+  edit counts: Counts,
+) {
   spec mode_count = chain.topology.mode_count
 
   proved require every row in rows { row.size == mode_count }
+  proved require log_beliefs.size == rows.size * mode_count
   proved require is_square(counts.transitions, mode_count)
 
   claim keeps_labels(rows, labels)
   claim is_square(counts.transitions, mode_count)
-  claim has_counted(counts.transitions, (old counts).transitions, chain, old rows, rows)
+  claim has_counted(counts.transitions, (old counts).transitions, chain, log_beliefs, rows)
 
-  var arrivals = Arrivals.new(chain.topology.mode_count)
+  size = chain.topology.mode_count
+  var arrivals = Arrivals.new(size)
   for step in reverse 0..rows.size {
     invariant has_counted(
       counts.transitions,
       (old counts).transitions,
       chain,
-      (old rows)[step..],
+      log_beliefs[step * size..],
       rows[step..],
     )
 
-    arrivals.leave_from(rows[step])
+    arrivals.leave_from(log_beliefs[step * size..(step + 1) * size])
     if step == rows.size - 1 {
       rows[step].copy_from(arrivals.beliefs)
     } else {
@@ -227,34 +245,41 @@ fn normalize(edit row: [F64], label: Mode?) {
 }
 
 // Subtracts the largest logarithm from them all and returns it, or none if all are logarithms of 0.
-internal fn subtract_peak(edit logarithms: [F64]) -> F64? {
+fn subtract_peak(edit logarithms: [Precise]) -> Precise? {
   claim identical(logarithms, less_peak(old logarithms))
 
   peak = try logarithms.max()
-  if peak == -F64.infinity() { return none }
-  for edit logarithm in logarithms { logarithm -= peak }
+  if peak.rounded == -F64.infinity() { return none }
+  for edit logarithm in logarithms { logarithm = logarithm.minus(peak) }
   peak
 }
 
 // The ways of getting from one step's beliefs to a mode at the next step. `weights` has one for
-// each mode that may be left.
-type Arrivals { log_beliefs: List<F64>, beliefs: List<F64>, weights: List<F64> }
+// each mode that may be left, and `log_weights` is room for working them out by logarithms.
+type Arrivals {
+  log_beliefs: List<Precise>,
+  beliefs: List<F64>,
+  log_weights: List<Precise>,
+  weights: List<F64>,
+}
   claim @beliefs.size == @log_beliefs.size and @weights.size == @log_beliefs.size
+  claim @log_weights.size == @log_beliefs.size
 
 spec fn Arrivals.is_ready_for(self, chain: Chain) -> Bool {
   @log_beliefs.size == chain.topology.mode_count
     and every mode, belief in @beliefs { identical(belief, @log_beliefs[mode].exp()) }
 }
 
-// A chance of `sum * log_scale.exp()`.
-data Scaled { sum: F64, log_scale: F64 = 0.0 }
+// A chance of `sum`, times `log_scale.exp()` if there's a scale.
+data Scaled { sum: F64, log_scale: Precise? = none }
 
 fn Arrivals.new(mode_count: Size) -> Arrivals {
   zeros = List.filled(mode_count, 0.0)
-  Arrivals { log_beliefs: zeros, beliefs: zeros, weights: zeros }
+  logarithms = zeros.map(rounded => Precise { rounded })
+  Arrivals { log_beliefs: logarithms, beliefs: zeros, log_weights: logarithms, weights: zeros }
 }
 
-fn Arrivals.leave_from(edit self, log_beliefs: [F64]) {
+fn Arrivals.leave_from(edit self, log_beliefs: [Precise]) {
   claim if log_beliefs.size == @log_beliefs.size {
     identical(@log_beliefs, log_beliefs)
       and every mode, belief in @beliefs { identical(belief, log_beliefs[mode].exp()) }
@@ -294,20 +319,23 @@ fn Arrivals.weigh_by_logarithms(edit self, chain: Chain, to: Mode) -> Scaled {
   }
 
   for from, log_belief in @log_beliefs {
-    @weights[from] = log_belief + chain.transitions[from][to].ln()
+    @log_weights[from] = log_belief.plus(chain.transitions[from][to].ln())
   }
 
-  prove if @is_ready_for(chain) { identical(@weights, log_ways_into(chain, @log_beliefs, to)) }
+  prove if @is_ready_for(chain) {
+    identical(@log_weights, log_ways_into(chain, @log_beliefs, to))
+  }
 
-  // With no way to arrive, every weight comes out as 0, whatever the scale.
-  log_scale = subtract_peak(edit @weights) else 0.0
-  for edit weight in @weights { weight = weight.exp() }
+  // With no way to arrive, every weight comes out as 0, and there's no scale.
+  log_scale = subtract_peak(edit @log_weights)
+  for from, log_weight in @log_weights { @weights[from] = log_weight.exp() }
   Scaled { sum: @weights.sum(), log_scale }
 }
 
-fn Arrivals.log_total(edit self, chain: Chain, to: Mode) -> F64 {
+fn Arrivals.log_total(edit self, chain: Chain, to: Mode) -> Precise {
   total = @weigh(chain, to)
-  total.sum.ln() + total.log_scale
+  log_sum = Precise.ln(total.sum)
+  if total.log_scale is some(log_scale) { log_sum.add(log_scale) } else { log_sum }
 }
 
 // Works out a step's probabilities from the next step's, and counts the transitions between them.

@@ -126,18 +126,22 @@ test "one outlier blurs nothing, whichever modes it suits and however vast its s
   expect overruled >= 300
 }
 
-test "two outliers that disagree leave the probabilities exact to about 16 digits of their scores" {
+test "outliers that disagree leave the probabilities exact to about 30 digits of their scores" {
   var counts = Counts.zero(3)
-  gap = 10.0.powi(each(6..=14))
+  gap = 10.0.powi(each(6..=28))
 
-  // Mode 2 can be neither entered nor left. The first outlier suits it, and the second overrules
-  // it.
+  // Mode 2 can be neither entered nor left. Two outliers suit it, and a third overrules it.
   forbidden = Set.of(transitions([(0, 2), (1, 2), (2, 0), (2, 1)]))
   chain = Chain.even(Topology { mode_count: 3, forbidden })
-  scores: List<List<F64>> = [[-gap, -gap, 0.0], [0.3.ln(), 0.7.ln(), 0.0], [0.0, 0.0, -2.0 * gap]]
+  scores: List<List<F64>> = [
+    [-gap, -gap, 0.0],
+    [0.3.ln(), 0.7.ln(), 0.0],
+    [-gap / 3.0, -gap / 3.0, 0.0],
+    [0.0, 0.0, -2.0 * gap],
+  ]
   found = infer(chain, scores, Map(), 0, edit counts)
-  expect found.probabilities[1][0].is_near(0.3, 1e-16 * gap)
-  expect found.probabilities[1][1].is_near(0.7, 1e-16 * gap)
+  expect found.probabilities[1][0].is_near(0.3, 1e-15 + 1e-30 * gap)
+  expect found.probabilities[1][1].is_near(0.7, 1e-15 + 1e-30 * gap)
 }
 
 fn one_way() -> Chain {

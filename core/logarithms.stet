@@ -14,14 +14,32 @@ pub data Precise { rounded: F64, rest: F64 = 0.0 }
 
 Precise is Ordered
 
+// Returns the logarithm of a chance. Above about 1e-4, rounding it loses next to nothing.
+pub fn Precise.ln(chance: F64) -> Precise {
+  rounded = chance.ln()
+  Precise { rounded, rest: if 0.0 < chance < 1e-4 { chance / rounded.exp() - 1.0 } else { 0.0 } }
+}
+
+pub fn Precise.exp(self) -> F64 {
+  chance = @rounded.exp()
+  chance + chance * @rest
+}
+
 pub fn Precise.plus(self, x: F64) -> Precise {
   sum = exact_sum(@rounded, x)
   exact_sum(sum.rounded, sum.rest + @rest)
 }
 
-pub fn Precise.minus(self, other: Precise) -> Precise { @plus(-other.rounded).plus(-other.rest) }
+pub fn Precise.add(self, other: Precise) -> Precise {
+  sum = exact_sum(@rounded, other.rounded)
+  exact_sum(sum.rounded, sum.rest + (@rest + other.rest))
+}
 
-fn exact_sum(a: F64, b: F64) -> Precise {
+pub fn Precise.minus(self, other: Precise) -> Precise {
+  @add(Precise { rounded: -other.rounded, rest: -other.rest })
+}
+
+pub fn exact_sum(a: F64, b: F64) -> Precise {
   rounded = a + b
   if not rounded.is_finite() { return Precise { rounded } }
   Precise { rounded, rest: if a.abs() >= b.abs() { b - (rounded - a) } else { a - (rounded - b) } }

@@ -3,6 +3,7 @@
 import ./chain { Chain, Counts }
 import ./counting { only_starts, plus_pairs }
 import ./inference { Labels, is_certain, is_square }
+import ./logarithms { Precise }
 import ./problem { Position, Problem }
 
 // One unbroken run of observations. `labels` maps a step to the mode that it's known to be in.
@@ -140,7 +141,7 @@ fn Model.log_beliefs<Parameters: Owned, Observation: Owned>(
   family: Family<Observation, Parameters>,
   sequence: Sequence<Observation>,
   number: Size,
-) -> List<List<F64>>? {
+) -> List<Precise>? {
   scores = score_steps(family, @modes, sequence.observations, number) catch _ { return none }
   inference.log_beliefs_of(@chain, scores, sequence.labels, number)
 }

@@ -1,8 +1,8 @@
 // Follows one sequence as it happens. This is the forward half of inference, one step at a time.
 
 import ./chain { Chain, Mode, Transition }
-import ./inference { is_certain, subtract_peak }
-import ./logarithms { Precise, log_arrival }
+import ./inference { is_certain }
+import ./logarithms { Precise, exact_sum, log_arrival }
 import ./looking_ahead { Horizon, are_chances, has_path, is_set, members }
 import ./model { Model, check_scores }
 import ./problem { Position, Problem }
@@ -209,10 +209,11 @@ fn Watch.advance(edit self, scores: [F64], label: Mode?) fails Problem {
 // if that isn't finite.
 data Weighed { row: List<Precise>, own_part: F64 }
 
-fn weigh(take scores: List<F64>, log_chances: [Precise]) -> Weighed {
+fn weigh(scores: [F64], log_chances: [Precise]) -> Weighed {
   // Every mode's score can be vast, so only the gaps between them are added to the chances.
-  best_score = subtract_peak(edit scores) else -F64.infinity()
-  var row = List.filled_by(scores.size, mode => log_chances[mode].plus(scores[mode]))
+  best_score = scores.max() else panic("there's always a mode")
+  var row =
+    List.filled_by(scores.size, mode => log_chances[mode].add(exact_sum(scores[mode], -best_score)))
   peak = row.max() else panic("there's always a mode")
   for edit each in row { each = each.minus(peak) }
   log_total = row.sum(each => each.rounded.exp()).ln()
