@@ -1,0 +1,51 @@
+// Compares one mode and two on long logs with rare faults. test/rare_faults.sh runs it.
+
+import math
+import random
+import regimes { Family, Fit, Sequence }
+
+fn score(rate: F64, faults: Int) -> F64 {
+  F64(faults) * rate.ln() - rate - F64(faults + 1).ln_gamma()
+}
+
+fn refit(days: [Int], weights: [F64]) -> F64? {
+  total = math.sum_of_pairs(days, weights, (faults, weight) => F64(faults) * weight)
+  max(total / weights.sum(), 1e-9)
+}
+
+const family = Family { score, refit, parameter_count: 1 }
+
+// `period` gives the number of steps from one fault to the next, at each step.
+fn expect_modes(
+  period: fn(Int) -> Int,
+  rates: [F64],
+  log_likelihood: F64,
+  tolerance: F64,
+  seed: Int,
+) {
+  var rng = random.new(seed)
+  log = Sequence { observations: List.filled_by(40_000, step => Int(step % period(step) == 50)) }
+  comparison = regimes.compare(family, [log], [1, 2], edit rng)
+  fit = comparison.recommended() else panic("nothing is recommended")
+  if not has_rates(fit, rates) or not fit.rating.log_likelihood.is_near(log_likelihood, tolerance) {
+    panic("seed {seed} gives rates of {fit.model.modes}, and not {rates}:\n{comparison}")
+  }
+}
+
+fn has_rates(fit: Fit<F64>, rates: [F64]) -> Bool {
+  found = fit.model.modes.sorted()
+  if found.size != rates.size { return false }
+  for mode, rate in rates {
+    if not found[mode].is_near(rate, 0.1 * rate) { return false }
+  }
+
+  true
+}
+
+fn main() {
+  for seed in 1..=10 {
+    expect_modes(step => [1000, 100][step / 20_000], [0.001, 0.01], -1284.75, 1.0, seed)
+    expect_modes(step => [1000, 100][step / 10_000 % 2], [0.001, 0.01], -1293.04, 1.0, seed)
+    expect_modes(_ => 200, [0.005], -1259.66, 0.1, seed)
+  }
+}
