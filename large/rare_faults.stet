@@ -2,7 +2,7 @@
 
 import math
 import random
-import regimes { Family, Fit, Sequence }
+import regimes { Family, Fit, Sequence, Transition }
 
 fn score(rate: F64, faults: Int) -> F64 {
   F64(faults) * rate.ln() - rate - F64(faults + 1).ln_gamma()
@@ -42,7 +42,35 @@ fn has_rates(fit: Fit<F64>, rates: [F64]) -> Bool {
   true
 }
 
+// Draws logs whose stays have about ten faults in the quiet mode, and a hundred in the busy one.
+// However long that takes, a fit has to be as likely as the model that the true labels give.
+fn expect_long_stays(seed: Int) {
+  var rng = random.new(seed)
+  stay = rng.between(2000, 8000)
+  log_count = 1 + seed % 3
+  is_one_way = seed % 4 == 0
+  var logs = List<Sequence<Int>>(), labeled = List<Sequence<Int>>()
+  for _ in 0..log_count {
+    first = if is_one_way { 0 } else { rng.below(2) }
+    stay_count = if is_one_way or log_count > 1 { 2 } else { rng.between(2, 5) }
+    modes = List.filled_by(stay_count * stay, step => Size((first + step / stay) % 2))
+    observations = modes.map(mode => Int(rng.chance([10.0, 100.0][mode] / F64(stay))))
+    logs.push(Sequence { observations })
+    labels = Map.of_pairs(List.filled_by(modes.size, step => (Size(step), modes[step])))
+    labeled.push(Sequence { observations, labels })
+  }
+
+  forbidden: List<Transition> = if is_one_way { [Transition { from: 1, to: 0 }] } else { [] }
+  truth = regimes.compare(family, labeled, [2], edit rng, forbidden).fits[0].model
+  target = truth.estimate(family, logs).log_likelihood
+  found = regimes.compare(family, logs, [2], edit rng, forbidden).fits[0].rating.log_likelihood
+  if found < target - 1.0 {
+    panic("seed {seed} gives {found}, and the true labels give {target}")
+  }
+}
+
 fn main() {
+  for seed in 1..=12 { expect_long_stays(seed) }
   for seed in 1..=10 {
     expect_modes(step => [1000, 100][step / 20_000], [0.001, 0.01], -1284.75, 1.0, seed)
     expect_modes(step => [1000, 100][step / 10_000 % 2], [0.001, 0.01], -1293.04, 1.0, seed)
