@@ -177,7 +177,9 @@ pub fn fit<Observation: Owned + Copy, Parameters: Owned + Copy>(
   outcomes = parallel.filled_by(options.starts, number => {
     // Each start has its own random numbers, so the answer doesn't depend on the number of cores.
     var rng = random.stream(seed, number)
-    Outcome.finished(run_start(dataset, topology, edit rng, options)) catch why { :failed(why) }
+    Outcome.finished(run_start(dataset, topology, number, edit rng, options)) catch why {
+      :failed(why)
+    }
   })
 
   prove every outcome in outcomes {
@@ -219,13 +221,14 @@ pub fn fit<Observation: Owned + Copy, Parameters: Owned + Copy>(
 fn run_start<Observation: Owned + Copy, Parameters: Owned + Copy>(
   dataset: Dataset<Observation, Parameters>,
   topology: Topology,
+  number: Int,
   edit rng: random.Rng,
   options: Options,
 ) -> Start<Parameters> fails Problem {
   claim if succeeds { identical(result.trained.model.chain.topology, topology) }
   claim if succeeds { result.is_sound(dataset, options) }
 
-  trained = train(dataset, guessing.guess(dataset, topology, edit rng), options.stopping)
+  trained = train(dataset, guessing.guess(dataset, topology, number, edit rng), options.stopping)
   estimate = trained.model.estimate(dataset.family, dataset.sequences)
   size = topology.parameter_count() + topology.mode_count * dataset.family.parameter_count
   Start { trained, rating: rate(estimate, size, options.criterion, options.min_steps) }

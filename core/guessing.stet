@@ -3,11 +3,15 @@
 // Refitting to random weights would make every mode nearly the average of the data, and training
 // would stall there. So each mode starts from a few steps: those labeled with it, or else a short
 // run. As in k-means++, a run is likelier to be picked where the modes so far fit badly.
+//
+// A short run can't show what only a long stay does, so some guesses divide all the steps instead.
 
 import random
 import ./chain { Chain, Counts, Mode, Topology }
+import ./dividing
 import ./model { Model, Sequence }
 import ./numbering { Evidence }
+import ./parts { Part, count_moves, fit_part, parts_of, path_of }
 import ./problem { Problem }
 import ./training { Dataset, Stopping, train, weights_of }
 
@@ -23,9 +27,14 @@ const most_runs_tried = 6
 const share_renumbered = 0.5
 const warm_up = Stopping { tolerance: 1e-4, max_iterations: 30 }
 
+// Divisions come out much alike, so a few are enough. Runs are better where modes switch often.
+const starts_per_division = 4
+
+// `number` says which of a fit's starts this is.
 pub fn guess<Observation: Owned + Copy, Parameters: Owned + Copy>(
   dataset: Dataset<Observation, Parameters>,
   topology: Topology,
+  number: Int,
   edit rng: random.Rng,
 ) -> Model<Parameters> fails Problem {
   require not dataset.observations.is_empty()
@@ -44,6 +53,10 @@ pub fn guess<Observation: Owned + Copy, Parameters: Owned + Copy>(
     return Model { chain: guess_chain(topology, edit rng), modes }
   }
 
+  if number % starts_per_division == 1 and divided(dataset, topology, edit rng) is some(model) {
+    return model
+  }
+
   is_labeled = labeled.any(steps => not steps.is_empty())
   is_restricted = topology.forbidden.any(each => max(each.from, each.to) < topology.mode_count)
   modes = if (is_labeled or is_restricted) and rng.chance(share_renumbered) {
@@ -56,6 +69,54 @@ pub fn guess<Observation: Owned + Copy, Parameters: Owned + Copy>(
   }
 
   Model { chain: guess_chain(topology, edit rng), modes }
+}
+
+// Returns none if there's no division to be had, or its model can't produce the sequences.
+fn divided<Observation: Owned, Parameters: Owned + Copy>(
+  dataset: Dataset<Observation, Parameters>,
+  topology: Topology,
+  edit rng: random.Rng,
+) -> Model<Parameters>? {
+  if topology.mode_count == 1 { return none }
+  parts = try dividing.divide(dataset, topology.mode_count, edit rng)
+  model = try model_of(dataset, topology, parts, edit rng)
+  _ = model.estimate(dataset.family, dataset.sequences) catch _ { return none }
+  model
+}
+
+// Numbers the parts to suit the labels and what's forbidden, and makes a mode of each.
+fn model_of<Observation: Owned, Parameters: Owned + Copy>(
+  dataset: Dataset<Observation, Parameters>,
+  topology: Topology,
+  regimes: [Part],
+  edit rng: random.Rng,
+) -> Model<Parameters>? {
+  size = topology.mode_count
+  labeled = labeled_steps(dataset, size)
+  regime_at = path_of(regimes)
+  misses = labeled.map(steps => {
+    List.filled_by(size, regime => F64(steps.count(step => regime_at[step] != regime)))
+  })
+
+  evidence = Evidence {
+    transitions: count_moves(regimes, dataset.begins_sequence).transitions,
+    misses,
+  }
+
+  var path = path_of(numbering.arrange(topology, evidence, edit rng).map(regime => regimes[regime]))
+  for mode, steps in labeled {
+    for step in steps { path[step] = mode }
+  }
+
+  parts = parts_of(path, size)
+  var modes = List<Parameters>()
+  for part in parts { modes.push((try fit_part(dataset, part)).parameters) }
+
+  // The stays start out as long as the parts' are, and every allowed transition gets some chance.
+  moves = count_moves(parts, dataset.begins_sequence).transitions
+  transitions = moves.map(row => row.map(count => count + 1.0 / F64(size)))
+  chain = Chain.from_counts(topology, Counts { initial: List.filled(size, 1.0), transitions })
+  Model { chain, modes }
 }
 
 // Labels and forbidden transitions make the modes' order matter, and training can't change it. A

@@ -4,7 +4,7 @@ test "a guess gives every allowed transition a chance" (seed: u32) {
   var rng = random.new(seed)
   sequences = [sequence([1.0])]
   topology = Topology { mode_count: 2, forbidden: Set.of(transitions([(0, 0)])) }
-  chain = guess(Dataset(normal(), sequences), topology, edit rng).chain
+  chain = guess(Dataset(normal(), sequences), topology, 0, edit rng).chain
   expect chain.transitions[0] == [0.0, 1.0]
   expect (chain.initial + chain.transitions[1]).all(chance => chance > 0.0)
 }
@@ -21,7 +21,7 @@ test "most guesses put two modes in different regimes, even if one is rare" {
   sequences = [simulated(edit rng, [0.0, 20.0], [[0.99, 0.01], [0.1, 0.9]], 1000)]
   dataset = Dataset(normal(), sequences)
   for _ in 0..100 {
-    modes = guess(dataset, Topology { mode_count: 2 }, edit rng).modes
+    modes = guess(dataset, Topology { mode_count: 2 }, 0, edit rng).modes
     if (modes[0].mean - modes[1].mean).abs() > 5.0 { apart += 1 }
   }
 
@@ -35,6 +35,6 @@ test "modes that only their labels tell apart are guessed, though they'd collaps
   labels: List<(Size, Size)> = [(0, 0), (1, 0), (2, 0), (3, 1), (4, 1), (5, 1)]
   sequences = [sequence([0.0, 0.0, 9.0, 0.0, 9.0, 9.0], labels)]
   dataset = Dataset(normal(min_deviation: 0.0), sequences)
-  modes = guess(dataset, Topology { mode_count: 2 }, edit rng).modes
+  modes = guess(dataset, Topology { mode_count: 2 }, 0, edit rng).modes
   expect modes.all(mode => mode.deviation > 0.0)
 }

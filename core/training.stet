@@ -16,13 +16,18 @@ pub type Dataset<Observation: Owned, Parameters: Owned> {
   pub readonly family: Family<Observation, Parameters>,
   pub readonly sequences: [Sequence<Observation>],
   pub readonly observations: List<Observation>,
+  // Says of each observation whether it's the first of its sequence.
+  pub readonly begins_sequence: List<Bool>,
 }
 
 pub fn Dataset.new<Observation: Owned + Copy, Parameters: Owned>(
   family: Family<Observation, Parameters>,
   sequences: [Sequence<Observation>],
 ) -> Dataset<Observation, Parameters> {
-  Dataset { family, sequences, observations: sequences.flat_map(sequence => sequence.observations) }
+  observations = sequences.flat_map(sequence => sequence.observations)
+  begins_sequence =
+    sequences.flat_map(sequence => List.filled_by(sequence.observations.size, step => step == 0))
+  Dataset { family, sequences, observations, begins_sequence }
 }
 
 pub data Trained<Parameters: Owned> {

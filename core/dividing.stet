@@ -1,0 +1,223 @@
+// Divides the steps among the modes, by cutting one new part at a time out of the parts so far.
+//
+// A cut takes whole stretches of time, and is judged by the likelihood of the path that it leaves.
+// So it can find stays of any length, even where a single step says next to nothing.
+
+import random
+import ./parts { Part, count_moves, fit_part }
+import ./training { Dataset }
+
+// A cut is tried from about this many runs of steps, and from at least a few in every part.
+const runs_tried = 12
+const least_runs_per_part = 3
+const most_refinements = 4
+
+// A smaller rise in the log-likelihood is just rounding, or luck.
+const least_gain = 1.0
+
+// Stands in for the scores of a part that no mode fits, so that any cut from it is a gain.
+const unfitted_score = -1e30
+
+// Returns none if the steps can't be divided, or nothing is gained by it.
+pub fn divide<Observation: Owned, Parameters: Owned>(
+  dataset: Dataset<Observation, Parameters>,
+  count: Size,
+  edit rng: random.Rng,
+) -> List<Part>? {
+  whole = Division.fitted(dataset, [List.filled_by(dataset.observations.size, step => step)])
+  var division = try whole.split(dataset, edit rng)
+
+  // A cut that takes all of another part adds none, so there are spare turns.
+  for _ in 0..2 * count {
+    if division.parts.size == count { return division.parts }
+    division = division.split(dataset, edit rng) else try division.halved(dataset)
+  }
+
+  none
+}
+
+// Every step is in one part, in order, and no part is empty.
+type Division {
+  parts: List<Part>,
+  // Each step's score in the mode of its own part.
+  scores: List<F64>,
+  // This is for the one path that the parts make, with the chances that suit it best.
+  log_likelihood: F64,
+}
+
+// A new part, and the division that it leaves.
+type Cut {
+  part: Part,
+  division: Division,
+  // Each step's score in what's left of the part that it was in before.
+  rival_scores: List<F64>,
+}
+
+fn Division.new(
+  take parts: List<Part>,
+  take scores: List<F64>,
+  begins_sequence: [Bool],
+) -> Division {
+  parts.retain(part => not part.is_empty())
+  counts = count_moves(parts, begins_sequence)
+  log_likelihood = scores.sum() + log_chance(counts.initial) + counts.transitions.sum(log_chance)
+  Division { parts, scores, log_likelihood }
+}
+
+fn Division.fitted<Observation: Owned, Parameters: Owned>(
+  dataset: Dataset<Observation, Parameters>,
+  take parts: List<Part>,
+) -> Division {
+  var scores = List.filled(dataset.observations.size, 0.0)
+  for part in parts { rescore(dataset, edit scores, part, part) }
+  Division(parts, scores, dataset.begins_sequence)
+}
+
+// Returns the division with the best cut that it finds, or none if that's no likelier than this.
+fn Division.split<Observation: Owned, Parameters: Owned>(
+  self,
+  dataset: Dataset<Observation, Parameters>,
+  edit rng: random.Rng,
+) -> Division? {
+  var best = try @first_cut(dataset, edit rng)
+  for _ in 0..most_refinements {
+    next = @cut(dataset, best.part, best.rival_scores, mean_stay(best.part).ln()) else break
+    if not next.beats(best) { break }
+    best = next
+  }
+
+  if best.division.log_likelihood > @log_likelihood + least_gain { best.division } else { none }
+}
+
+// Tries runs of every length from each part, mostly around the steps that it fits worst.
+fn Division.first_cut<Observation: Owned, Parameters: Owned>(
+  self,
+  dataset: Dataset<Observation, Parameters>,
+  edit rng: random.Rng,
+) -> Cut? {
+  run_count = max(runs_tried / @parts.size, least_runs_per_part)
+
+  // A low cost lets a rough guess take some steps, and a high one keeps it from taking too many.
+  caution = 0.25 + rng.float()
+  var best: Cut? = none
+  for part in @parts {
+    scores = part.map(step => @scores[step])
+    top = scores.max() else panic("no part is empty")
+    shortfalls = scores.map(score => top - score)
+    for number in 0..run_count {
+      scale = (F64(number) + rng.float()) / F64(run_count)
+      length = (F64(part.size) / 2.0).pow(scale).round().to_int_clamped(1, part.size)
+      middle = rng.weighted(shortfalls) else rng.below(part.size)
+      start = (middle - length / 2).clamp(0, part.size - length)
+      cut = @cut(dataset, part[start..start + length], @scores, caution * F64(length).ln())
+        else continue
+      if best is some(leader) and not cut.beats(leader) { continue }
+      best = cut
+    }
+  }
+
+  best
+}
+
+// Fits a mode to the seed, and gives it the stretches where it beats the rival scores.
+fn Division.cut<Observation: Owned, Parameters: Owned>(
+  self,
+  dataset: Dataset<Observation, Parameters>,
+  seed: [Int],
+  rival_scores: [F64],
+  switch_cost: F64,
+) -> Cut? {
+  fit = try fit_part(dataset, seed)
+  gains = List.filled_by(rival_scores.size, step => fit.scores[step] - rival_scores[step])
+  is_taken = best_stretches(gains, dataset.begins_sequence, switch_cost)
+  var taken = Part()
+  for step, is_in in is_taken {
+    if is_in { taken.push(step) }
+  }
+
+  if taken.is_empty() { return none }
+  var parts = List<Part>(), left_scores = copy @scores
+  for part in @parts {
+    left = part.filter(step => not is_taken[step])
+    if 0 < left.size < part.size { rescore(dataset, edit left_scores, part, left) }
+    parts.push(left)
+  }
+
+  var scores = copy left_scores
+  for step in taken { scores[step] = fit.scores[step] }
+  parts.push(taken)
+  Cut {
+    part: taken,
+    division: Division(parts, scores, dataset.begins_sequence),
+    rival_scores: left_scores,
+  }
+}
+
+fn Cut.beats(self, other: Cut) -> Bool { @division.log_likelihood > other.division.log_likelihood }
+
+// Splits the largest part at its longest break, or else in the middle. That's for a mode that the
+// scores don't call for, though what's forbidden may.
+fn Division.halved<Observation: Owned, Parameters: Owned>(
+  self,
+  dataset: Dataset<Observation, Parameters>,
+) -> Division? {
+  var parts = copy @parts
+  edit part = parts.max_by(each => each.size) else panic("there's always a part")
+  breaks =
+    List.filled_by(part.size - 1, at => (part[at + 1] - part[at], min(at, part.size - 2 - at)))
+  later = part.split_off(try breaks.find_max_by(each => each) + 1)
+  Division.fitted(dataset, parts + [later])
+}
+
+// Scores these steps in the mode that fits the part.
+fn rescore<Observation: Owned, Parameters: Owned>(
+  dataset: Dataset<Observation, Parameters>,
+  edit scores: [F64],
+  steps: [Int],
+  part: [Int],
+) {
+  found = fit_part(dataset, part)
+  for step in steps {
+    scores[step] = if found is some(fit) { fit.scores[step] } else { unfitted_score }
+  }
+}
+
+// Picks the steps whose gains add up to the most, less a cost for each switch into or out of them
+// within a sequence. This is the Viterbi algorithm, for two modes.
+fn best_stretches(gains: [F64], begins_sequence: [Bool], switch_cost: F64) -> List<Bool> {
+  // A step's lead is how much better the best path up to it is if that step is picked.
+  var leads = List<F64>(), lead = 0.0
+  for step, gain in gains {
+    lead = gain + if begins_sequence[step] { 0.0 } else { lead.clamp(-switch_cost, switch_cost) }
+    leads.push(lead)
+  }
+
+  var is_picked = List.filled(gains.size, false), needed = 0.0
+  for step in reverse 0..gains.size {
+    is_picked[step] = leads[step] > needed
+    needed = if begins_sequence[step] {
+      0.0
+    } else if is_picked[step] {
+      -switch_cost
+    } else {
+      switch_cost
+    }
+  }
+
+  is_picked
+}
+
+fn mean_stay(part: [Int]) -> F64 {
+  var stays = 1
+  for at in 1..part.size {
+    if part[at] != part[at - 1] + 1 { stays += 1 }
+  }
+
+  F64(part.size) / F64(stays)
+}
+
+// Returns the log-likelihood of making these choices, if each has its share as its chance.
+fn log_chance(counts: List<F64>) -> F64 {
+  total = counts.sum()
+  counts.sum(count => if count > 0.0 { count * (count / total).ln() } else { 0.0 })
+}
