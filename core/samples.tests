@@ -66,6 +66,10 @@ fn refit_range(xs: [Int], weights: [F64]) -> Range? {
   Range { low: try seen.min(), high: try seen.max() }
 }
 
+pub fn ranges() -> Family<Int, Range> {
+  Family { score: score_range, refit: refit_range, parameter_count: 2 }
+}
+
 fn refit_six(xs: [Int], weights: [F64], is_strict: Bool) -> Range? {
   Range { low, high } = try refit_range(xs, weights)
   if is_strict and high > low + 5 { none } else { Range { low, high: low + 5 } }
