@@ -3,7 +3,8 @@
 import math
 import random
 import regimes { Family, Fit, Sequence }
-import /core/samples { Range, log, ranges, two_levels }
+import ./truth { expect_truth_is_found }
+import /core/samples { Range, log, ranges, six_numbers, two_levels }
 
 // A delay is a minimum plus an exponential wait.
 data Delay { minimum: Int, wait: F64 }
@@ -64,4 +65,40 @@ test "delays get their own minimums" {
   expect fit.model.modes.map(mode => mode.minimum).sorted() == [10, 50]
   expect fit.model.modes.all(mode => mode.wait.is_near(4.5, 0.01))
   expect fit.rating.log_likelihood.is_near(-1036.80, 0.1)
+}
+
+// Each log visits every mode twice, in any order.
+fn random_paths(mode_count: Size, longest_stay: Int, edit rng: random.Rng) -> List<List<Int>> {
+  List.filled_by(1 + rng.below(3), _ => {
+    var visits = List.filled_by(2 * mode_count, at => at / 2)
+    rng.shuffle(edit visits)
+    visits.flat_map(mode => List.filled(rng.between(longest_stay / 4, longest_stay), mode))
+  })
+}
+
+test "drawn modes with limits are found as well as their true labels would find them" {
+  var rng = random.new(each(0..12))
+  paths = random_paths(rng.between(2, 4), each(8, 40), edit rng)
+  share = [0.0, 0.05, 0.9][rng.below(3)]
+  width = [6, 50, 10_000][rng.below(3)]
+  expect_truth_is_found(ranges(), paths, (mode, edit source) => {
+    3 * width * mode + source.below(width)
+  }, edit rng, share_labeled: share)
+
+  expect_truth_is_found(delays, paths, (mode, edit source) => {
+    (1000.0 * F64(mode) - 100.0 * (1.0 - source.float()).ln()).to_int() else panic("it's finite")
+  }, edit rng, share_labeled: share)
+
+  expect_truth_is_found(six_numbers(is_strict: rng.chance(0.5)), paths, (mode, edit source) => {
+    100 * mode + source.below(6)
+  }, edit rng, share_labeled: share)
+}
+
+test "so are drawn ranges that overlap, if their stays are long or mostly labeled" {
+  var rng = random.new(each(0..12))
+  (longest_stay, share) = each((100, 0.0), (8, 0.95))
+  (shift, growth) = each((0, 14), (3, 0))
+  expect_truth_is_found(ranges(), random_paths(2, longest_stay, edit rng), (mode, edit source) => {
+    shift * mode + source.below(6 + growth * mode)
+  }, edit rng, share_labeled: share)
 }
