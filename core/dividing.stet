@@ -4,13 +4,18 @@
 // So it can find stays of any length, even where a single step says next to nothing.
 
 import random
-import ./parts { Part, count_moves, fit_part }
+import ./inference { is_possible }
+import ./parts { Part, all_steps, completed, count_moves, fit_part }
 import ./training { Dataset }
 
 // A cut is tried from about this many runs of steps, and from at least a few in every part.
 const runs_tried = 12
 const least_runs_per_part = 3
 const most_refinements = 4
+
+// Widening a cut ends after this many tries, or sooner if this many in a row fail.
+const most_widenings = 100
+const most_failed_widenings = 12
 
 // A smaller rise in the log-likelihood is just rounding, or luck.
 const least_gain = 1.0
@@ -24,12 +29,12 @@ pub fn divide<Observation: Owned, Parameters: Owned>(
   count: Size,
   edit rng: random.Rng,
 ) -> List<Part>? {
-  whole = Division.fitted(dataset, [List.filled_by(dataset.observations.size, step => step)])
+  whole = Division.fitted(dataset, [all_steps(dataset.observations.size)])
   var division = try whole.split(dataset, edit rng)
 
   // A cut that takes all of another part adds none, so there are spare turns.
   for _ in 0..2 * count {
-    if division.parts.size == count { return division.parts }
+    if division.parts.size == count { return division.improved(dataset, edit rng).parts }
     division = division.split(dataset, edit rng) else try division.halved(dataset)
   }
 
@@ -49,6 +54,9 @@ type Division {
 type Cut {
   part: Part,
   division: Division,
+  switch_cost: F64,
+  // Each step's score in the new part's mode.
+  scores: List<F64>,
   // Each step's score in what's left of the part that it was in before.
   rival_scores: List<F64>,
 }
@@ -86,7 +94,47 @@ fn Division.split<Observation: Owned, Parameters: Owned>(
     best = next
   }
 
-  if best.division.log_likelihood > @log_likelihood + least_gain { best.division } else { none }
+  best = @widened(dataset, best, edit rng)
+  if best.division.beats(self) { best.division } else { none }
+}
+
+fn Division.beats(self, other: Division) -> Bool {
+  @log_likelihood > other.log_likelihood + least_gain
+}
+
+// Trades parts for better ones. A part may hold only what the others' limits just left out.
+fn Division.improved<Observation: Owned, Parameters: Owned>(
+  take self,
+  dataset: Dataset<Observation, Parameters>,
+  edit rng: random.Rng,
+) -> Division {
+  var division = take self
+  for _ in 0..division.parts.size {
+    var next = division.split(dataset, edit rng) else break
+    if next.parts.size > division.parts.size { next = next.less_one(dataset, edit rng) else break }
+    if next.parts.size != division.parts.size or not next.beats(division) { break }
+    division = next
+  }
+
+  division
+}
+
+// Shares out the steps of the smallest part, or of the one that's fitted worst if that's likelier.
+fn Division.less_one<Observation: Owned, Parameters: Owned>(
+  self,
+  dataset: Dataset<Observation, Parameters>,
+  edit rng: random.Rng,
+) -> Division? {
+  smallest = try @parts.find_min_by(part => part.size)
+  worst = try @parts.find_min_by(part => part.sum(step => @scores[step]) / F64(part.size))
+  [smallest, worst]
+    .filter_map(spare => {
+      Division.fitted(
+        dataset,
+        try completed(dataset, @parts[..spare] + @parts[spare + 1..], edit rng),
+      )
+    })
+    .max_by(each => each.log_likelihood)
 }
 
 // Tries runs of every length from each part, mostly around the steps that it fits worst.
@@ -119,6 +167,41 @@ fn Division.first_cut<Observation: Owned, Parameters: Owned>(
   best
 }
 
+// A run seldom has a mode's most extreme readings, and refitting can't reach a step that's been
+// ruled out. So this tries such steps: first the one that's fitted worst, then those beside the new
+// part.
+fn Division.widened<Observation: Owned, Parameters: Owned>(
+  self,
+  dataset: Dataset<Observation, Parameters>,
+  take cut: Cut,
+  edit rng: random.Rng,
+) -> Cut {
+  var failures = 0
+  for _ in 0..most_widenings {
+    step = cut.ruled_out_step(is_worst: failures == 0, edit rng) else break
+    seed = (copy cut.part) + [step]
+    if @cut(dataset, seed, cut.rival_scores, cut.switch_cost) is some(next) and next.beats(cut) {
+      cut = next
+      failures = 0
+    } else {
+      failures += 1
+      if failures == most_failed_widenings { break }
+    }
+  }
+
+  cut
+}
+
+fn Cut.ruled_out_step(self, is_worst: Bool, edit rng: random.Rng) -> Int? {
+  steps = all_steps(@scores.size).filter(step => not is_possible(@scores[step]))
+  if is_worst { return steps.min_by(step => @rival_scores[step]) }
+
+  // A step with the part on both sides is far likelier to belong to it than one at a stay's end.
+  part = Set.of(@part)
+  weights = steps.map(step => [0.0, 1.0, 8.0][Int(part.has(step - 1)) + Int(part.has(step + 1))])
+  steps[try rng.weighted(weights)]
+}
+
 // Fits a mode to the seed, and gives it the stretches where it beats the rival scores.
 fn Division.cut<Observation: Owned, Parameters: Owned>(
   self,
@@ -149,6 +232,8 @@ fn Division.cut<Observation: Owned, Parameters: Owned>(
   Cut {
     part: taken,
     division: Division(parts, scores, dataset.begins_sequence),
+    switch_cost,
+    scores: fit.scores,
     rival_scores: left_scores,
   }
 }

@@ -4,14 +4,15 @@
 // would stall there. So each mode starts from a few steps: those labeled with it, or else a short
 // run. As in k-means++, a run is likelier to be picked where the modes so far fit badly.
 //
-// A short run can't show what only a long stay does, so some guesses divide all the steps instead.
+// A short run can't show what only a long stay does, or where a mode's range of readings ends. So
+// some guesses divide all the steps among the modes instead.
 
 import random
 import ./chain { Chain, Counts, Mode, Topology }
 import ./dividing
 import ./model { Model, Sequence }
 import ./numbering { Evidence }
-import ./parts { Part, count_moves, fit_part, parts_of, path_of }
+import ./parts { Part, all_steps, completed, count_moves, fit_part, parts_of, path_of }
 import ./problem { Problem }
 import ./training { Dataset, Stopping, train, weights_of }
 
@@ -53,9 +54,11 @@ pub fn guess<Observation: Owned + Copy, Parameters: Owned + Copy>(
     return Model { chain: guess_chain(topology, edit rng), modes }
   }
 
-  if number % starts_per_division == 1 and divided(dataset, topology, edit rng) is some(model) {
-    return model
-  }
+  // Runs are of little use if no one mode fits all the steps, since they give each step some
+  // weight.
+  is_divided = topology.mode_count > 1
+    and (number % starts_per_division == 1 or fit_part(dataset, all_steps(size)) is none)
+  if is_divided and divided(dataset, topology, edit rng) is some(model) { return model }
 
   is_labeled = labeled.any(steps => not steps.is_empty())
   is_restricted = topology.forbidden.any(each => max(each.from, each.to) < topology.mode_count)
@@ -71,17 +74,26 @@ pub fn guess<Observation: Owned + Copy, Parameters: Owned + Copy>(
   Model { chain: guess_chain(topology, edit rng), modes }
 }
 
-// Returns none if there's no division to be had, or its model can't produce the sequences.
+// Divides the steps by their scores, and by their labels, and returns the likelier model. It's none
+// if neither gives one that can produce the sequences.
 fn divided<Observation: Owned, Parameters: Owned + Copy>(
   dataset: Dataset<Observation, Parameters>,
   topology: Topology,
   edit rng: random.Rng,
 ) -> Model<Parameters>? {
-  if topology.mode_count == 1 { return none }
-  parts = try dividing.divide(dataset, topology.mode_count, edit rng)
-  model = try model_of(dataset, topology, parts, edit rng)
-  _ = model.estimate(dataset.family, dataset.sequences) catch _ { return none }
-  model
+  by_scores = dividing.divide(dataset, topology.mode_count, edit rng)
+  by_labels = completed(dataset, labeled_steps(dataset, topology.mode_count), edit rng)
+  var best: Model<Parameters>? = none, highest = -F64.infinity()
+  for division in [by_scores, by_labels] {
+    model = model_of(dataset, topology, division else continue, edit rng) else continue
+    estimate = model.estimate(dataset.family, dataset.sequences) catch _ { continue }
+    if estimate.log_likelihood > highest {
+      highest = estimate.log_likelihood
+      best = model
+    }
+  }
+
+  best
 }
 
 // Numbers the parts to suit the labels and what's forbidden, and makes a mode of each.
@@ -103,12 +115,8 @@ fn model_of<Observation: Owned, Parameters: Owned + Copy>(
     misses,
   }
 
-  var path = path_of(numbering.arrange(topology, evidence, edit rng).map(regime => regimes[regime]))
-  for mode, steps in labeled {
-    for step in steps { path[step] = mode }
-  }
-
-  parts = parts_of(path, size)
+  ordered = numbering.arrange(topology, evidence, edit rng).map(regime => regimes[regime])
+  parts = parts_of(path_of(ordered), labeled)
   var modes = List<Parameters>()
   for part in parts { modes.push((try fit_part(dataset, part)).parameters) }
 

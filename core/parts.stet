@@ -1,14 +1,20 @@
 // Works with parts: sets of steps that a guess puts wholly in one mode.
 
+import random
 import ./chain { Counts }
+import ./inference { is_possible }
 import ./training { Dataset }
 
 // A step is a position in `Dataset.observations`.
 pub type Part = List<Int>
 
-// The other steps get this weight, so that a mode doesn't rule out a symbol that its own steps
+// A trace of weight on the other steps keeps a mode from ruling out a symbol that its own steps
 // lack.
 const trace_weight = 1e-12
+const most_lost_to_trace = 1e-3
+
+// Taking in a random stray halves those beyond one of a mode's limits, so this is ample.
+const most_strays_per_part = 32
 
 // A mode that's been fitted to some steps, and its score at every step.
 pub data PartFit<Parameters: Owned> { parameters: Parameters, scores: List<F64>, own_score: F64 }
@@ -19,7 +25,24 @@ pub fn fit_part<Observation: Owned, Parameters: Owned>(
   part: [Int],
 ) -> PartFit<Parameters>? {
   if part.is_empty() { return none }
-  var weights = List.filled(dataset.observations.size, trace_weight)
+  tight = try fit_with_weight(dataset, part, 0.0)
+
+  // A range has to stretch to every step that has any weight, and training can never shrink it.
+  if not tight.scores.all(is_possible)
+      and fit_with_weight(dataset, part, trace_weight) is some(loose)
+      and loose.own_score >= tight.own_score - most_lost_to_trace {
+    return loose
+  }
+
+  tight
+}
+
+fn fit_with_weight<Observation: Owned, Parameters: Owned>(
+  dataset: Dataset<Observation, Parameters>,
+  part: [Int],
+  weight_elsewhere: F64,
+) -> PartFit<Parameters>? {
+  var weights = List.filled(dataset.observations.size, weight_elsewhere)
   for step in part { weights[step] = 1.0 }
   parameters = try dataset.family.refit(dataset.observations, weights)
   scores = dataset.observations.map(observation => dataset.family.score(parameters, observation))
@@ -27,6 +50,36 @@ pub fn fit_part<Observation: Owned, Parameters: Owned>(
   if not (own_score.is_finite() and scores.all(score => score < F64.infinity())) { return none }
   PartFit { parameters, scores, own_score }
 }
+
+// Adds each step that's in no part to the one whose mode scores it best. A stray, which no mode can
+// produce, goes first to the part that loses least by stretching to it.
+pub fn completed<Observation: Owned, Parameters: Owned>(
+  dataset: Dataset<Observation, Parameters>,
+  take parts: List<Part>,
+  edit rng: random.Rng,
+) -> List<Part>? {
+  var fits = List<PartFit<Parameters>>()
+  for part in parts { fits.push(try fit_part(dataset, part)) }
+  steps = all_steps(dataset.observations.size)
+  for _ in 0..most_strays_per_part * parts.size {
+    strays = steps.filter(step => not fits.any(fit => is_possible(fit.scores[step])))
+    stray = rng.choice(strays) else break
+    var stretched = parts.map(part => fit_part(dataset, part + [stray]))
+    losses = List.filled_by(parts.size, number => {
+      fits[number].own_score - (stretched[number]?.own_score else -F64.infinity())
+    })
+
+    number = try losses.find_min_by(loss => loss)
+    fits[number] = try stretched.swap_remove(number)
+    parts[number].push(stray)
+  }
+
+  var path = List<Int>()
+  for step in steps { path.push(try fits.find_max_by(fit => fit.scores[step])) }
+  parts_of(path, parts)
+}
+
+pub fn all_steps(size: Size) -> Part { List.filled_by(size, step => step) }
 
 // Lists the number of each step's part. A step has to be in just one.
 pub fn path_of(parts: [Part]) -> List<Int> {
@@ -38,8 +91,13 @@ pub fn path_of(parts: [Part]) -> List<Int> {
   path
 }
 
-pub fn parts_of(path: [Int], count: Size) -> List<Part> {
-  var parts = List.filled(count, Part())
+// Puts each step in the part that the path gives it, unless it's fixed in another.
+pub fn parts_of(take path: List<Int>, fixed: [Part]) -> List<Part> {
+  for number, part in fixed {
+    for step in part { path[step] = number }
+  }
+
+  var parts = List.filled(fixed.size, Part())
   for step, number in path { parts[number].push(step) }
   parts
 }

@@ -115,10 +115,10 @@ test "a fit is marked as converged just when it had the iterations that it neede
 test "a comparison notes a fit that ran out of iterations or lost starts" {
   var rng = random.new(1)
   groups = sequence([0.0, 0.0, 0.0, 0.0, 9.0, 11.0, 8.0, 12.0, 19.0, 21.0, 20.5, 19.5])
-  options = Options { stopping: Stopping { max_iterations: 2 } }
+  options = Options { starts: each(20, 60), stopping: Stopping { max_iterations: 2 } }
   found = regimes.compare(normal(min_deviation: 0.0), [groups], [2], edit rng, options: options)
-  failed = found.fits[0].failed_starts.size
-  expect "{found}".ends_with("recommended, didn't converge, {failed} starts failed")
+  failed = found.fits[0].failed_starts.size.with_noun("start", "starts")
+  expect "{found}".ends_with("recommended, didn't converge, {failed} failed")
 }
 
 test "the defaults are those in the README" {
