@@ -2,6 +2,7 @@
 
 import random
 import regimes
+import ./truth { expect_truth_is_found }
 import /core/samples { log, only_onward, poisson }
 
 test "stages that only run one way are found in order, whatever their lengths" {
@@ -22,4 +23,21 @@ test "stages that only run one way are found in order, whatever their lengths" {
   }
 
   expect fit.rating.log_likelihood.is_near(log_likelihood, 0.1)
+}
+
+test "drawn stages are found as well as their true labels would find them, even with a stray step" {
+  set_time_limit(120s)
+  var rng = random.new(each(0..12))
+  count = rng.between(8, 14)
+  var levels = List.filled_by(count, stage => F64(stage + 3))
+  rng.shuffle(edit levels)
+  paths = List.filled_by(1 + rng.below(2), _ => {
+    List.filled_by(count, stage => List.filled(rng.between(10, 25), stage)).flat_map(run => run)
+  })
+
+  // These have about a Poisson count's spread, and one in a hundred looks like the next level up.
+  expect_truth_is_found(poisson(), paths, (stage, edit source) => {
+    root = 4.0 * levels[stage] + if source.chance(0.01) { 3.0 } else { 0.5 * source.normal() }
+    (root * root).to_int() else panic("it's finite")
+  }, edit rng, only_onward(count))
 }
