@@ -12,7 +12,9 @@ import ./chain { Chain, Counts, Mode, Topology }
 import ./dividing
 import ./model { Model, Sequence }
 import ./numbering { Evidence }
-import ./parts { Part, all_steps, completed, count_moves, fit_part, parts_of, path_of }
+import ./parts {
+  Part, all_steps, completed, count_moves, fit_part, parts_of, path_of, without_blips,
+}
 import ./problem { Problem }
 import ./training { Dataset, Stopping, train, weights_of }
 
@@ -61,8 +63,7 @@ pub fn guess<Observation: Owned + Copy, Parameters: Owned + Copy>(
   if is_divided and divided(dataset, topology, edit rng) is some(model) { return model }
 
   is_labeled = labeled.any(steps => not steps.is_empty())
-  is_restricted = topology.forbidden.any(each => max(each.from, each.to) < topology.mode_count)
-  modes = if (is_labeled or is_restricted) and rng.chance(share_renumbered) {
+  modes = if (is_labeled or is_restricted(topology)) and rng.chance(share_renumbered) {
     // A mode can collapse just for want of its labels, which is no reason to lose the start.
     renumbered(dataset, topology, edit rng) catch _ {
       guess_modes(dataset, topology.mode_count, edit rng)
@@ -74,18 +75,32 @@ pub fn guess<Observation: Owned + Copy, Parameters: Owned + Copy>(
   Model { chain: guess_chain(topology, edit rng), modes }
 }
 
-// Divides the steps by their scores, and by their labels, and returns the likelier model. It's none
-// if neither gives one that can produce the sequences.
+fn is_restricted(topology: Topology) -> Bool {
+  topology.forbidden.any(each => max(each.from, each.to) < topology.mode_count)
+}
+
+// Divides the steps by their scores, and by their labels, and returns the likeliest model. It's
+// none if no division gives one that can produce the sequences.
 fn divided<Observation: Owned, Parameters: Owned + Copy>(
   dataset: Dataset<Observation, Parameters>,
   topology: Topology,
   edit rng: random.Rng,
 ) -> Model<Parameters>? {
-  by_scores = dividing.divide(dataset, topology.mode_count, edit rng)
-  by_labels = completed(dataset, labeled_steps(dataset, topology.mode_count), edit rng)
+  var divisions = List<List<Part>>()
+  if dividing.divide(dataset, topology.mode_count, edit rng) is some(parts) {
+    divisions.push(parts)
+    if is_restricted(topology) {
+      divisions.push(without_blips(parts, dataset.begins_sequence))
+    }
+  }
+
+  if completed(dataset, labeled_steps(dataset, topology.mode_count), edit rng) is some(parts) {
+    divisions.push(parts)
+  }
+
   var best: Model<Parameters>? = none, highest = -F64.infinity()
-  for division in [by_scores, by_labels] {
-    model = model_of(dataset, topology, division else continue, edit rng) else continue
+  for parts in divisions {
+    model = model_of(dataset, topology, parts, edit rng) else continue
     estimate = model.estimate(dataset.family, dataset.sequences) catch _ { continue }
     if estimate.log_likelihood > highest {
       highest = estimate.log_likelihood

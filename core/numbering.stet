@@ -4,7 +4,7 @@
 import random
 import ./chain { Mode, Topology }
 
-// A search by swaps gets stuck easily, so it's begun from this many shuffles.
+// A search by swaps gets stuck easily, so it's also begun from this many shuffles.
 const shuffles = 20
 
 // What a free fit expects of its regimes.
@@ -18,6 +18,14 @@ pub data Evidence {
 // Returns the regime to use for each mode. The result is good, though not always the best.
 pub fn arrange(topology: Topology, evidence: Evidence, edit rng: random.Rng) -> List<Mode> {
   var best = List.filled_by(topology.mode_count, mode => Mode(mode))
+  if total_conflict(best, topology, evidence) == 0.0 { return best }
+
+  // Swaps can't mend a long line of stages that's out of step, so one is laid from each mode.
+  best = List
+      .filled_by(topology.mode_count, first => laid_from(first, topology, evidence))
+      .min_by(regimes => total_conflict(regimes, topology, evidence))
+    else panic("there's always a mode")
+  improve(edit best, topology, evidence)
   for _ in 0..shuffles {
     var regimes = copy best
     for mode in 0..regimes.size { regimes.swap(mode, rng.below(mode + 1)) }
@@ -28,6 +36,45 @@ pub fn arrange(topology: Topology, evidence: Evidence, edit rng: random.Rng) -> 
   }
 
   best
+}
+
+// Follows the transitions from the regime with the fewest sources, which gets the first mode.
+// Each regime after it gets the mode that conflicts least with those so far.
+fn laid_from(first: Mode, topology: Topology, evidence: Evidence) -> List<Mode> {
+  counts = evidence.transitions
+  all = List.filled_by(topology.mode_count, mode => Mode(mode))
+  sources = all.map(to => all.count(from => from != to and counts[from][to] >= 0.5))
+  var regimes = copy all, laid = List<Mode>(), free_modes = copy all, free_regimes = copy all
+  for _ in all {
+    regime = free_regimes.max_by(each => {
+      (laid.sum(mode => counts[regimes[mode]][each] + counts[each][regimes[mode]]), -sources[each])
+    }) else panic("there's a regime for each turn")
+
+    // A tie goes to the mode with the fewest ways in, since that's the hardest to fill later.
+    mode = if laid.is_empty() {
+      first
+    } else {
+      free_modes.min_by(each => {
+        conflict = evidence.misses[each][regime] + laid.sum(other => {
+          forbidden_count(topology, other, each, counts[regimes[other]][regime])
+            + forbidden_count(topology, each, other, counts[regime][regimes[other]])
+        })
+
+        (conflict, free_modes.count(from => topology.allows(from, each)))
+      }) else panic("there's a mode for each turn")
+    }
+
+    regimes[mode] = regime
+    laid.push(mode)
+    free_modes.retain(each => each != mode)
+    free_regimes.retain(each => each != regime)
+  }
+
+  regimes
+}
+
+fn forbidden_count(topology: Topology, from: Mode, to: Mode, count: F64) -> F64 {
+  if count == 0.0 or topology.allows(from, to) { 0.0 } else { count }
 }
 
 // Makes swaps that lessen the conflict. The passes are limited, since rounding could favor a cycle.

@@ -79,6 +79,27 @@ pub fn completed<Observation: Owned, Parameters: Owned>(
   parts_of(path, parts)
 }
 
+// Gives each stay that's far shorter than its part's longest to the stay beside it. One odd reading
+// would otherwise link two parts as strongly as the only real switch between two stages does.
+pub fn without_blips(parts: [Part], begins_sequence: [Bool]) -> List<Part> {
+  var path = path_of(parts), longest = List.filled(parts.size, 0)
+  stays = path.chunks_by(number => number).map(stay => (stay[0], stay.size))
+  for (number, length) in stays { longest[number] = max(longest[number], length) }
+
+  var start = 0
+  for (number, length) in stays {
+    end = start + length
+    if 4 * length < longest[number] {
+      neighbor = path[if begins_sequence[start] { min(end, path.size - 1) } else { start - 1 }]
+      path[start..end].fill(neighbor)
+    }
+
+    start = end
+  }
+
+  parts_of(path, List.filled(parts.size, Part()))
+}
+
 pub fn all_steps(size: Size) -> Part { List.filled_by(size, step => step) }
 
 // Lists the number of each step's part. A step has to be in just one.

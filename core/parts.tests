@@ -33,3 +33,10 @@ test "no transition is counted from one sequence to the next" {
   expect count_moves([[0, 1], [2]], [true, false, true])
     == Counts { initial: [1.0, 1.0], transitions: [[1.0, 0.0], [0.0, 0.0]] }
 }
+
+test "a blip goes to the stay before it, or after it at the start of a sequence" {
+  path: List<Int> = [1, 0, 0, 0, 0, 0, 1, 0, 0, 1, 1, 1, 1, 1, 2]
+  begins = List.filled_by(path.size, step => step == 0)
+  expect path_of(without_blips(parts_of(path, [[], [], []]), begins))
+    == [0, 0, 0, 0, 0, 0, 0, 0, 0, 1, 1, 1, 1, 1, 2]
+}
