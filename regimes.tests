@@ -85,6 +85,18 @@ test "the true number of modes is recommended" {
   expect found.recommended()?.model.modes.size == modes
 }
 
+test "a reading that rounding repeats seldom gets a mode of its own, even with a low floor" {
+  set_time_limit(120s)
+  var rng = random.new(1), right = 0
+  for _ in 0..10 {
+    rounded = sequence(two_regimes(edit rng, 1, 300)[0].observations.map(x => x.round_to(1)))
+    found = compare(normal(min_deviation: 1e-3), [rounded], [2, 3], edit rng)
+    if found.recommended()?.model.modes.size == 2 { right += 1 }
+  }
+
+  expect right >= 8
+}
+
 test "counts are sorted and fitted once each, just as they would be alone" {
   var rng = random.new(1), first = random.new(2), second = random.new(2)
   sequences = two_regimes(edit rng, 2, 30)

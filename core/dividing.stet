@@ -13,6 +13,9 @@ const runs_tried = 12
 const least_runs_per_part = 3
 const most_refinements = 4
 
+// From a shorter run, a mode with a spread would shrink onto one reading, and collect its repeats.
+const shortest_run = 4.0
+
 // Widening a cut ends after this many tries, or sooner if this many in a row fail.
 const most_widenings = 100
 const most_failed_widenings = 12
@@ -89,6 +92,8 @@ fn Division.split<Observation: Owned, Parameters: Owned>(
 ) -> Division? {
   var best = try @first_cut(dataset, edit rng)
   for _ in 0..most_refinements {
+    // Scattered steps were picked just for being alike, so refitting would shrink onto them too.
+    if mean_stay(best.part) < 2.0 and best.scores.all(is_possible) { break }
     next = @cut(dataset, best.part, best.rival_scores, mean_stay(best.part).ln()) else break
     if not next.beats(best) { break }
     best = next
@@ -147,6 +152,10 @@ fn Division.first_cut<Observation: Owned, Parameters: Owned>(
 
   // A low cost lets a rough guess take some steps, and a high one keeps it from taking too many.
   caution = 0.25 + rng.float()
+
+  // A mode with limits can only grow from its run, which mustn't reach into another mode's stay.
+  probe = fit_part(dataset, [rng.below(@scores.size)])
+  shortest = if probe is some(fit) and not fit.scores.all(is_possible) { 1.0 } else { shortest_run }
   var best: Cut? = none
   for part in @parts {
     scores = part.map(step => @scores[step])
@@ -154,7 +163,8 @@ fn Division.first_cut<Observation: Owned, Parameters: Owned>(
     shortfalls = scores.map(score => top - score)
     for number in 0..run_count {
       scale = (F64(number) + rng.float()) / F64(run_count)
-      length = (F64(part.size) / 2.0).pow(scale).round().to_int_clamped(1, part.size)
+      ideal = shortest * (F64(part.size) / 2.0 / shortest).pow(scale)
+      length = ideal.round().to_int_clamped(1, part.size)
       middle = rng.weighted(shortfalls) else rng.below(part.size)
       start = (middle - length / 2).clamp(0, part.size - length)
       cut = @cut(dataset, part[start..start + length], @scores, caution * F64(length).ln())
