@@ -62,7 +62,8 @@ None.
   likelihoods. If none does, the likeliest is returned, and isn't recommended.
 - A start is set aside if `refit` returns none, a score is NaN or positive infinity, or the likelihood
   is 0 or overflows. If all are, the fit fails with the first one's problem. A failure that only
-  comes while a guess ignores the labels and the forbidden transitions doesn't count.
+  comes while a guess divides the logs, or trains without the labels and the forbidden transitions,
+  doesn't count: that start is guessed again from a few steps, with a little weight on the rest.
 - `compare` fails, with the largest count's problem, if no count could be fitted.
 - A fit that ran out of iterations is marked, and can still be recommended.
 - A mode whose probability is at most 2.2e-16 at every step keeps its last parameters.

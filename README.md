@@ -206,10 +206,34 @@ It fails with a `Problem` for a mode that the model lacks, a model with only one
 that's below 1, infinite or NaN. A forbidden transition stays forbidden, so it also fails if you
 forbade every way out of the mode, or if you forbade staying in it and the stay is above 1.
 
+## What a search can miss
+Baum-Welch finds a local best, so a fit is the best of several starts. Most begin each mode from a few
+steps. Every fourth divides the logs into stays, which is what finds long stays with rare faults,
+modes that can only produce a range of readings, and long lines of stages. So keep `starts` at 20 or
+more for those.
+
+**Starts that agree don't prove a fit the best,** since they can all miss the same mode. Nor is a fit
+wrong because only a few of `fit.starts` are near `fit.rating`, though more may then find a better.
+
+| What can still be missed | What to try |
+|-|-|
+| Many modes that switch at almost every step | Raise `starts`. |
+| Stays too faint to show one at a time, such as those with only a few faults each | Label a stretch of each mode, or add up the steps into longer ones. |
+| Ranges that overlap, if stays last under about 20 steps, and any ranges if they last a step or two. Training can't move a limit that's a little off. | Raise `starts`, or label steps that include each mode's extreme readings. Or score what's beyond a limit as unlikely, and not as impossible. |
+| Stages that look alike, or last only a step or two, when transitions are forbidden | Label a step of each stage. Or fit with nothing forbidden, and see whether that's far likelier. |
+
+**A log that no one mode could produce can still be refused,** as with modes of a fixed width, if the
+search finds no way to share its steps among the modes. The problem then says that `refit` declined,
+or that a step is impossible, though both your functions and your labels may be right. Try more modes,
+more `starts` or more labels. If you label every step, and each mode has some, there's no search:
+each mode is what `refit` gives for its own steps alone.
+
+To test a hunch, label every step as you suspect and fit that. If that model's `estimate` of the logs
+as they were is likelier than your fit, the search missed something.
+
 ## Good to know
-- **Baum-Welch finds a local best.** If few of `fit.starts` are near `fit.rating`, raise `starts`.
-  That's likely with more than about ten modes.
-- **Give a spread a floor in `refit`,** as the demo does, or a mode can shrink onto one value.
+- **Give a spread a floor in `refit`,** as the demo does, or a mode can shrink onto one value. If your
+  readings are rounded, keep the floor near the size of that rounding.
 - **Labels give the modes their numbers.** Without them, the order is whatever suits the forbidden
   transitions, and it can change with the random numbers.
 - **For missing observations,** use an optional type. Score none as 0, and skip it in `refit`.
@@ -227,7 +251,7 @@ forbade every way out of the mode, or if you forbade staying in it and the stay 
 - **`likeliest_mode` looks at one step.** Where the model is unsure, its picks for two neighboring
   steps can be a forbidden pair, though no path that the model allows has both.
 - **Time** grows with the steps, starts and iterations, and with the square of the modes. On four
-  cores, a million steps with four distinct modes took 25 seconds and 300 MB. Asking for more modes
+  cores, a million steps with four clear modes took 10 seconds and 550 MB. Asking for more modes
   than the data has can take ten times the iterations.
 
 ## What's proved
@@ -294,8 +318,8 @@ of observations and parameters that this package and its programs use, which may
   That's tried with leads of up to 1e13 a step, and on a million steps.
 - The modes that have a typical stay are those with half a departure or more, as found by weighing
   every path.
-- Small requests are fitted if their labels and forbidden transitions can be met, and refused if not.
-  A refusal names the right problem and place.
+- Where one mode could produce every step, small requests are fitted if their labels and forbidden
+  transitions can be met, and refused if not. A refusal names the right problem and place.
 - If every step is labeled, and each mode has some, each mode is what `refit` gives for its own steps
   alone. It needn't be able to produce the others.
 - With an exact `refit`, no iteration lowers the likelihood.
@@ -304,6 +328,8 @@ of observations and parameters that this package and its programs use, which may
 - `compare` gives the fits that `fit` would with the same options, and a tie goes to fewer modes.
 - Known models, their stays and their numbers of modes are recovered from simulated data. Labels on
   steps that look like another mode don't lead the search astray.
+- Drawn logs are fitted as well as their true labels would fit them, with long stays and rare faults,
+  with ranges, minimums and fixed widths, and with up to 14 stages that only run one way.
 - The same data and random numbers give the same answer, on one core or several.
 - After each step, a watch's probabilities and log-likelihood match an estimate's, and so do its
   refusals. That includes missed steps, wild readings and modes too unlikely for a float.
@@ -314,7 +340,7 @@ of observations and parameters that this package and its programs use, which may
   that mode add up to 1 and keep their proportions, and a switch that was possible stays possible.
 
 `stet test --scripts` includes the million steps, which test/large.sh runs through large/main.stet,
-and test/watch.sh through large/watch.stet.
+and test/watch.sh through large/watch.stet. test/rare_faults.sh runs the long logs with rare faults.
 
 ## What's checked as it runs
 Labels, forbidden transitions and the scores behind each estimate are checked on every call. So are

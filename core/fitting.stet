@@ -29,7 +29,7 @@ pub data Fit<Parameters: Owned> {
   iterations: Size,
   // This is false if training ran out of iterations.
   is_converged: Bool,
-  // The rating of each start that gave a model. If few are near the best, more may find a better.
+  // The rating of each start that gave a model. They can all agree, and all miss a better one.
   starts: List<Rating>,
   // Why each of the other starts gave none.
   failed_starts: List<Problem>,
