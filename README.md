@@ -340,7 +340,8 @@ of observations and parameters that this package and its programs use, which may
   that mode add up to 1 and keep their proportions, and a switch that was possible stays possible.
 
 `stet test --scripts` includes the million steps, which test/large.sh runs through large/main.stet,
-and test/watch.sh through large/watch.stet. test/rare_faults.sh runs the long logs with rare faults.
+and test/watch.sh through large/watch.stet. test/rare_faults.sh runs the long logs with rare faults,
+and slow/rare_faults.sh runs them with ten seeds.
 
 ## What's checked as it runs
 Labels, forbidden transitions and the scores behind each estimate are checked on every call. So are

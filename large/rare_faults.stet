@@ -1,4 +1,5 @@
-// Compares one mode and two on long logs with rare faults. test/rare_faults.sh runs it.
+// Compares one mode and two on long logs with rare faults. test/rare_faults.sh runs it, and
+// slow/rare_faults.sh does with more seeds.
 
 import math
 import random
@@ -70,8 +71,9 @@ fn expect_long_stays(seed: Int) {
 }
 
 fn main() {
+  seeds = Env.args()[0].to_int() else panic("the argument is the number of seeds to try")
   for seed in 1..=12 { expect_long_stays(seed) }
-  for seed in 1..=10 {
+  for seed in 1..=seeds {
     expect_modes(step => [1000, 100][step / 20_000], [0.001, 0.01], -1284.75, 1.0, seed)
     expect_modes(step => [1000, 100][step / 10_000 % 2], [0.001, 0.01], -1293.04, 1.0, seed)
     expect_modes(_ => 200, [0.005], -1259.66, 0.1, seed)
