@@ -83,6 +83,12 @@ pub fn six_numbers(is_strict: Bool) -> Family<Int, Range> {
 // Has 100 readings from 1 to 6, and then 100 from 101 to 106.
 pub fn two_levels() -> Sequence<Int> { log(List.filled_by(200, t => 1 + t % 6 + t / 100 * 100)) }
 
+pub fn labeled_by_level() -> Sequence<Int> {
+  var sequence = two_levels()
+  for step in 0..200 { sequence.labels[step] = step / 100 }
+  sequence
+}
+
 pub fn transitions(pairs: [(Size, Size)]) -> List<Transition> {
   pairs.map(((from, to)) => Transition { from, to })
 }

@@ -2,13 +2,7 @@
 
 import random
 import regimes { Family, Options, Position, Sequence, Stopping, Transition }
-import /core/samples { Range, six_numbers, two_levels }
-
-fn labeled_by_level() -> Sequence<Int> {
-  var sequence = two_levels()
-  for step in 0..200 { sequence.labels[step] = step / 100 }
-  sequence
-}
+import /core/samples { Range, labeled_by_level, six_numbers }
 
 test "a fully labeled log is fitted, though no one mode could produce all of it" {
   var rng = random.new(1)

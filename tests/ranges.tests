@@ -1,8 +1,8 @@
-// Checks that modes which can only produce some readings are told apart, with the default options.
+// Checks that modes which can only produce some readings are told apart.
 
 import math
 import random
-import regimes { Family, Fit, Sequence }
+import regimes { Family, Fit, Options, Sequence }
 import ./truth { expect_truth_is_found }
 import /core/samples { Range, log, ranges, six_numbers, two_levels }
 
@@ -51,6 +51,14 @@ test "so they are with a label at each end, or on all but two steps" {
 
   fit = regimes.fit(ranges(), [sequence], 2, edit rng)
   expect fit.model.modes == levels and fit.rating.log_likelihood.is_near(-363.95, 0.1)
+}
+
+test "a single start finds both levels, if no one mode could produce them both" {
+  var rng = random.new(each(1..=10))
+  family = six_numbers(is_strict: each(true, false))
+  fit = regimes.fit(family, [two_levels()], 2, edit rng, options: Options { starts: 1 })
+  expect fit.model.modes.sorted_by(mode => mode.low) == levels
+  expect fit.rating.log_likelihood.is_near(-363.95, 0.01)
 }
 
 test "a range is told from a wider one that holds it" {

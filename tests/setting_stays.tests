@@ -64,6 +64,17 @@ test "a mode that was never left is left for the others evenly" {
   expect watching(own, [1, 4, 9]).wait([0]) is none
 }
 
+test "in the model for new sequences, leftovers of training don't pick a mode's exit" {
+  var rng = random.new(each(1, 2, 3))
+  fit = regimes.fit(poisson(), [log([1, 0, 1, 1, 20, 22, 19, 21, 60, 58, 61])], 3, edit rng)
+  highest = fit.model.modes.find_max_by(rate => rate) else panic("there's always a mode")
+  expect fit.typical_stays()[highest] is none
+  model = fit.model_for_new_sequences().with_stay(highest, 10.0)
+  for to, chance in model.chain.transitions[highest] {
+    expect chance.is_near(if to == highest { 0.9 } else { 0.05 }, 1e-6)
+  }
+}
+
 test "stays can be set one after another, and a stay of 1 is always left at once" {
   model = open_model().with_stay(0, 2.5).with_stay(1, 1.0)
   expect has_chances(model, 0, [0.6, 0.32, 0.08]) and has_chances(model, 1, [0.2, 0.0, 0.8])
@@ -125,4 +136,17 @@ test "a mode that's forbidden to be stayed in can only have a stay of 1" {
   model = regimes.fit(poisson(), [spike], 2, edit rng, transitions([(1, 1)])).model
   expect model.with_stay(1, each(1.0 + F64.epsilon(), 10.0)) fails :staying_forbidden(1)
   expect model.with_stay(1, 1.0).chain.transitions[1] == [1.0, 0.0]
+}
+
+test "a stay that's wrong in two ways is refused for the first" {
+  var rng = random.new(1)
+  lone = regimes.fit(poisson(), [log([1, 2, 3])], 1, edit rng).model
+  expect lone.with_stay(1, 0.5) fails :stay_without_mode(1)
+  expect lone.with_stay(0, 0.5) fails :only_one_mode
+
+  // Mode 0 can't be stayed in, and mode 1 can't be left.
+  life = log([1, 9, 9], [(0, 0), (1, 1), (2, 1)])
+  model = regimes.fit(poisson(), [life], 2, edit rng, transitions([(0, 0), (1, 0)])).model
+  expect model.with_stay(1, 0.5) fails :bad_stay
+  expect model.with_stay(0, F64.infinity()) fails :bad_stay
 }

@@ -1,8 +1,8 @@
-// Watches fault counts as a user would, with the README's functions.
+// Watches sequences as a user would, mostly with the README's functions.
 
 import random
 import regimes { Fit, Model, Position, Step, Watch }
-import /core/samples { log, poisson, score_poisson, transitions }
+import /core/samples { labeled_by_level, log, poisson, ranges, score_poisson, transitions }
 
 // A machine goes through three stages, and never skips one or goes back.
 fn wear_model(faults: [Int] = [1, 1, 1, 4, 4, 4, 4, 9]) -> Model<F64> {
@@ -60,6 +60,25 @@ test "a fit's own model refuses a start that its data never showed" {
   var watch = Watch(fit_one_life().model, score_poisson)
   expect watch.observe(30, label: 1) fails :impossible(Position { sequence: 0, step: 0 })
   expect watch.latest is none
+}
+
+test "a reading that no mode can produce is refused, and the watch goes on" {
+  var rng = random.new(each(1, 2, 3))
+  model = regimes.fit(ranges(), [labeled_by_level()], 2, edit rng).model_for_new_sequences()
+  var watch = Watch(model, ranges().score)
+  watch.observe(3)
+  expect watch.latest?.probabilities == [1.0, 0.0] and watch.log_likelihood.is_near(-2.0794, 1e-4)
+
+  before = copy watch
+  expect watch.observe(50) fails :impossible(Position { sequence: 0, step: 1 })
+  expect watch.steps == 1 and watch.latest == before.latest
+  expect watch.log_likelihood == before.log_likelihood and watch.forecast(1) == before.forecast(1)
+
+  watch.observe(103)
+  expect watch.latest?.probabilities == [0.0, 1.0]
+  expect watch.latest is some(step) and step.log_likelihood.is_near(-6.0014, 1e-4)
+  expect watch.wait([0]) is some(steps) and steps.is_near(200.0, 1e-4)
+  expect watch.risk([0], 10).is_near(0.0489, 1e-4)
 }
 
 test "a copy goes on separately, and recovers from a wild reading" {

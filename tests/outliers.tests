@@ -1,0 +1,40 @@
+// Checks what one wild reading does to a fit, a comparison or an estimate.
+
+import random
+import regimes { Family, Options, Sequence }
+import /core/samples { log, poisson }
+
+// These two treat a missing count as the README advises.
+fn score_if_read(rate: F64, faults: Int?) -> F64 { poisson().score(rate, faults else return 0.0) }
+
+fn refit_if_read(days: [Int?], weights: [F64]) -> F64? {
+  var read_days = List<Int>(), read_weights = List<F64>()
+  for at, day in days {
+    read_days.push(day else continue)
+    read_weights.push(weights[at])
+  }
+
+  poisson().refit(read_days, read_weights)
+}
+
+test "a glitch leaves one mode as the recommendation, until it's treated as missing" {
+  set_time_limit(120s)
+  var rng = random.new(1)
+  options = Options { min_steps: 2 }
+  faults = List.filled_by(600, step => if step == 325 { 9999 } else { [1, 8, 20][step / 50 % 3] })
+  glitched = regimes.compare(poisson(), [log(faults)], [1, 2, 3, 4], edit rng, options: options)
+  expect glitched.recommended()?.model.modes.size == 1
+  expect glitched.fits.map(fit => fit.rating.uses_every_mode) == [true, false, false, false]
+
+  family = Family { score: score_if_read, refit: refit_if_read, parameter_count: 1 }
+  var gapped = Sequence<Int?> { observations: faults.map(count => some(count)) }
+  gapped.observations[325] = none
+  fit = regimes.compare(family, [gapped], [1, 2, 3, 4], edit rng, options: options).recommended()
+    else panic("nothing is recommended")
+
+  rates = fit.model.modes.sorted()
+  expect rates.size == 3
+  for at, rate in [1.0, 8.0, 20.0] { expect rates[at].is_near(rate, 0.01) }
+  expect fit.rating.log_likelihood.is_near(-1131.71, 0.01)
+  expect fit.model.modes.find(rates[0]) is some(quiet) and fit.probabilities[0][325][quiet] > 0.9999
+}
