@@ -13,7 +13,7 @@ import ./dividing
 import ./model { Model, Sequence }
 import ./numbering { Evidence }
 import ./parts {
-  Part, all_steps, completed, count_moves, fit_part, parts_of, path_of, without_blips,
+  Part, all_steps, completed, count_moves, fit_part, parts_of, path_of, weights_for, without_blips,
 }
 import ./problem { Problem }
 import ./training { Dataset, Stopping, train, weights_of }
@@ -51,7 +51,7 @@ pub fn guess<Observation: Owned + Copy, Parameters: Owned + Copy>(
   if labeled.sum(steps => steps.size) == size and not labeled.any(steps => steps.is_empty()) {
     modes = List.filled_by(
       labeled.size,
-      mode => dataset.refit(mode, focused_on(labeled[mode], size, 0.0)),
+      mode => dataset.refit(mode, weights_for(labeled[mode], size, elsewhere: 0.0)),
     )
     return Model { chain: guess_chain(topology, edit rng), modes }
   }
@@ -191,6 +191,9 @@ fn guess_modes<Observation: Owned, Parameters: Owned + Copy>(
   size = dataset.observations.size
   run_length = run_lengths[rng.below(run_lengths.size)]
   runs_tried = if rng.chance(0.5) { most_runs_tried } else { 1 }
+
+  // The steps outside a mode's own get a little weight, so that it doesn't rule their observations
+  // out. Together they have up to this many times as much as its own.
   background = 10.0.pow(-1.0 - 7.0 * rng.float().powi(2))
 
   labeled = labeled_steps(dataset, mode_count)
@@ -209,7 +212,11 @@ fn guess_modes<Observation: Owned, Parameters: Owned + Copy>(
       [labeled[mode]]
     }
 
-    candidates = choices.map(steps => dataset.refit(mode, focused_on(steps, size, background)))
+    candidates = choices.map(steps => {
+      elsewhere = background * F64(steps.size) / F64(size)
+      dataset.refit(mode, weights_for(steps, size, elsewhere))
+    })
+
     remaining = candidates.map(candidate => {
       List.filled_by(size, step => {
         score = dataset.family.score(candidate, dataset.observations[step])
@@ -223,14 +230,6 @@ fn guess_modes<Observation: Owned, Parameters: Owned + Copy>(
   }
 
   modes
-}
-
-// Gives these steps a weight of 1. The others get a little, so that the mode doesn't rule their
-// observations out. Together they have up to `background` times as much.
-fn focused_on(steps: [Int], size: Size, background: F64) -> List<F64> {
-  var weights = List.filled(size, background * F64(steps.size) / F64(size))
-  for step in steps { weights[step] = 1.0 }
-  weights
 }
 
 // Any step is as good as another if no mode has been placed yet, or none falls short.

@@ -1,5 +1,7 @@
-// Numbers the regimes that a free fit found, so that they suit the labels and seldom need a
-// forbidden transition.
+// Numbers a guess's regimes, so that they suit the labels and seldom need a forbidden transition.
+//
+// A regime is a mode that has no number yet. It's a part of a division, or a mode that was trained
+// with no labels and nothing forbidden.
 
 import random
 import ./chain { Mode, Topology }
@@ -7,7 +9,7 @@ import ./chain { Mode, Topology }
 // A search by swaps gets stuck easily, so it's also begun from this many shuffles.
 const shuffles = 20
 
-// What a free fit expects of its regimes.
+// What the steps show of the regimes. After training, these counts are expected ones.
 pub data Evidence {
   // `transitions[from][to]` counts the transitions between two regimes.
   transitions: List<List<F64>>,
@@ -73,10 +75,6 @@ fn laid_from(first: Mode, topology: Topology, evidence: Evidence) -> List<Mode> 
   regimes
 }
 
-fn forbidden_count(topology: Topology, from: Mode, to: Mode, count: F64) -> F64 {
-  if count == 0.0 or topology.allows(from, to) { 0.0 } else { count }
-}
-
 // Makes swaps that lessen the conflict. The passes are limited, since rounding could favor a cycle.
 fn improve(edit regimes: [Mode], topology: Topology, evidence: Evidence) {
   for _ in 0..regimes.size {
@@ -105,7 +103,7 @@ fn total_conflict(regimes: [Mode], topology: Topology, evidence: Evidence) -> F6
   for from in 0..regimes.size {
     total += evidence.misses[from][regimes[from]]
     for to in 0..regimes.size {
-      if not topology.allows(from, to) { total += counts[regimes[from]][regimes[to]] }
+      total += forbidden_count(topology, from, to, counts[regimes[from]][regimes[to]])
     }
   }
 
@@ -119,11 +117,16 @@ fn pair_conflict(regimes: [Mode], topology: Topology, evidence: Evidence, a: Mod
   for mode in [a, b] {
     total += evidence.misses[mode][regimes[mode]]
     for other in 0..regimes.size {
-      if not topology.allows(mode, other) { total += counts[regimes[mode]][regimes[other]] }
+      total += forbidden_count(topology, mode, other, counts[regimes[mode]][regimes[other]])
       if other == a or other == b { continue }
-      if not topology.allows(other, mode) { total += counts[regimes[other]][regimes[mode]] }
+      total += forbidden_count(topology, other, mode, counts[regimes[other]][regimes[mode]])
     }
   }
 
   total
+}
+
+// Returns how many of `count` transitions between two modes are forbidden, which is all or none.
+fn forbidden_count(topology: Topology, from: Mode, to: Mode, count: F64) -> F64 {
+  if count == 0.0 or topology.allows(from, to) { 0.0 } else { count }
 }

@@ -42,13 +42,20 @@ fn fit_with_weight<Observation: Owned, Parameters: Owned>(
   part: [Int],
   weight_elsewhere: F64,
 ) -> PartFit<Parameters>? {
-  var weights = List.filled(dataset.observations.size, weight_elsewhere)
-  for step in part { weights[step] = 1.0 }
+  weights = weights_for(part, dataset.observations.size, weight_elsewhere)
   parameters = try dataset.family.refit(dataset.observations, weights)
   scores = dataset.observations.map(observation => dataset.family.score(parameters, observation))
   own_score = part.sum(step => scores[step])
   if not (own_score.is_finite() and scores.all(score => score < F64.infinity())) { return none }
   PartFit { parameters, scores, own_score }
+}
+
+// Lists the weights for refitting a mode to a part: 1 for its steps, and `elsewhere` for the
+// others.
+pub fn weights_for(part: [Int], step_count: Size, elsewhere: F64) -> List<F64> {
+  var weights = List.filled(step_count, elsewhere)
+  for step in part { weights[step] = 1.0 }
+  weights
 }
 
 // Adds each step that's in no part to the one whose mode scores it best. A stray, which no mode can
