@@ -1,14 +1,17 @@
 // Makes a random starting guess, knowing nothing of the observations but how to score and refit.
 //
 // Refitting to random weights would make every mode nearly the average of the data, and training
-// would stall there. So each mode starts from a few steps: those labeled with it, or else a short
-// run. As in k-means++, a run is likelier to be picked where the modes so far fit badly.
+// would stall there. So a guess takes the first of these ways that suits it and gives a model.
 //
-// A short run can't show what only a long stay does, or where a mode's range of readings ends. So
-// some guesses divide all the steps among the modes instead.
+// 1. `from_labels`, if every step is labeled. There's nothing to search for.
+// 2. `from_division`, which divides all the steps among the modes. That finds what only a long stay
+//    shows, and where a mode's range of readings ends.
+// 3. `from_renumbering`, if labels or forbidden transitions make the modes' order matter. It trains
+//    briefly without them, and puts what it finds in order.
+// 4. `from_runs`, which starts each mode from a few steps.
 
 import random
-import ./chain { Chain, Counts, Mode, Topology }
+import ./chain { Chain, Counts, Topology }
 import ./dividing
 import ./model { Model, Sequence }
 import ./numbering { Evidence }
@@ -18,20 +21,24 @@ import ./parts {
 import ./problem { Problem }
 import ./training { Dataset, Stopping, train, weights_of }
 
+// Divisions come out much alike, so a few are enough. Runs are better where modes switch often.
+const starts_per_division = 4
+
+// This isn't 0, so that a fit with a single start uses runs, which suit most logs and cost less.
+// A fit with two starts then tries both.
+const first_divided_start = 1
+
+// Only this share of the guesses that could be renumbered are, since some modes can only be told
+// apart by their labels or by what's forbidden.
+const share_renumbered = 0.5
+const warm_up = Stopping { tolerance: 1e-4, max_iterations: 30 }
+
 // Short runs suit modes that switch often, and long ones suit modes that overlap.
 const run_lengths = [1, 2, 4, 8, 16, 32]
 
 // In half of the guesses, each mode takes whichever of this many runs explains the most. That helps
 // when there are many modes, and hurts when they overlap.
 const most_runs_tried = 6
-
-// The rest are left as they are, since some modes can only be told apart by their labels or by
-// what's forbidden.
-const share_renumbered = 0.5
-const warm_up = Stopping { tolerance: 1e-4, max_iterations: 30 }
-
-// Divisions come out much alike, so a few are enough. Runs are better where modes switch often.
-const starts_per_division = 4
 
 // `number` says which of a fit's starts this is.
 pub fn guess<Observation: Owned + Copy, Parameters: Owned + Copy>(
@@ -44,48 +51,86 @@ pub fn guess<Observation: Owned + Copy, Parameters: Owned + Copy>(
 
   claim if succeeds { identical(result.chain.topology, topology) }
 
-  // If the labels say everything, no other step gets any weight, since a mode may not stretch to
-  // it.
-  size = dataset.observations.size
   labeled = labeled_steps(dataset, topology.mode_count)
-  if labeled.sum(steps => steps.size) == size and not labeled.any(steps => steps.is_empty()) {
-    modes = List.filled_by(
-      labeled.size,
-      mode => dataset.refit(mode, weights_for(labeled[mode], size, elsewhere: 0.0)),
-    )
-    return Model { chain: guess_chain(topology, edit rng), modes }
-  }
-
-  // Runs are of little use if no one mode fits all the steps, since they give each step some
-  // weight.
-  is_divided = topology.mode_count > 1
-    and (number % starts_per_division == 1 or fit_part(dataset, all_steps(size)) is none)
-  if is_divided and divided(dataset, topology, edit rng) is some(model) { return model }
-
-  is_labeled = labeled.any(steps => not steps.is_empty())
-  modes = if (is_labeled or is_restricted(topology)) and rng.chance(share_renumbered) {
-    // A mode can collapse just for want of its labels, which is no reason to lose the start.
-    renumbered(dataset, topology, edit rng) catch _ {
-      guess_modes(dataset, topology.mode_count, edit rng)
-    }
+  if is_fully_labeled(labeled, dataset.observations.size) {
+    from_labels(dataset, topology, labeled, edit rng)
+  } else if should_divide(dataset, topology, number)
+      and from_division(dataset, topology, labeled, edit rng) is some(model) {
+    model
+  } else if should_renumber(topology, labeled, edit rng)
+      and from_renumbering(dataset, topology, labeled, edit rng) is some(model) {
+    model
   } else {
-    guess_modes(dataset, topology.mode_count, edit rng)
+    from_runs(dataset, topology, labeled, edit rng)
+  }
+}
+
+// Lists the steps that are labeled with each mode.
+fn labeled_steps<Observation: Owned, Parameters: Owned>(
+  dataset: Dataset<Observation, Parameters>,
+  mode_count: Size,
+) -> List<Part> {
+  var steps = List.filled(mode_count, Part()), offset = 0
+  for sequence in dataset.sequences {
+    for step, label in sequence.labels { steps[label].push(offset + step) }
+    offset += sequence.observations.size
   }
 
-  Model { chain: guess_chain(topology, edit rng), modes }
+  steps
+}
+
+// Every step has a label, and every mode has a step.
+fn is_fully_labeled(labeled: [Part], step_count: Size) -> Bool {
+  labeled.sum(steps => steps.size) == step_count and not labeled.any(steps => steps.is_empty())
+}
+
+// Every start divides if no one mode fits all the steps. Runs are of little use then, since they
+// give each step some weight.
+fn should_divide<Observation: Owned, Parameters: Owned>(
+  dataset: Dataset<Observation, Parameters>,
+  topology: Topology,
+  number: Int,
+) -> Bool {
+  topology.mode_count > 1
+    and (number % starts_per_division == first_divided_start
+      or fit_part(dataset, all_steps(dataset.observations.size)) is none)
+}
+
+// Training can't change the modes' order. A random order seldom suits what's forbidden, and a few
+// labeled steps may look more like another mode.
+fn should_renumber(topology: Topology, labeled: [Part], edit rng: random.Rng) -> Bool {
+  has_labels = labeled.any(steps => not steps.is_empty())
+  (has_labels or is_restricted(topology)) and rng.chance(share_renumbered)
 }
 
 fn is_restricted(topology: Topology) -> Bool {
   topology.forbidden.any(each => max(each.from, each.to) < topology.mode_count)
 }
 
-// Divides the steps by their scores, and by their labels, and returns the likeliest model. It's
-// none if no division gives one that can produce the sequences.
-fn divided<Observation: Owned, Parameters: Owned + Copy>(
+// Refits each mode to its own steps. The others get no weight, since it may not stretch to them.
+fn from_labels<Observation: Owned, Parameters: Owned>(
   dataset: Dataset<Observation, Parameters>,
   topology: Topology,
+  labeled: [Part],
+  edit rng: random.Rng,
+) -> Model<Parameters> fails Problem {
+  modes = List.filled_by(labeled.size, mode => {
+    dataset.refit(mode, weights_for(labeled[mode], dataset.observations.size, elsewhere: 0.0))
+  })
+
+  Model { chain: guess_chain(topology, edit rng), modes }
+}
+
+// Divides the steps by their scores, and by their labels, and returns the likeliest model. It's
+// none if no division gives one that can produce the sequences.
+fn from_division<Observation: Owned, Parameters: Owned + Copy>(
+  dataset: Dataset<Observation, Parameters>,
+  topology: Topology,
+  labeled: [Part],
   edit rng: random.Rng,
 ) -> Model<Parameters>? {
+  claim if result is some(model) { identical(model.chain.topology, topology) }
+
   var divisions = List<List<Part>>()
   if dividing.divide(dataset, topology.mode_count, edit rng) is some(parts) {
     divisions.push(parts)
@@ -94,13 +139,11 @@ fn divided<Observation: Owned, Parameters: Owned + Copy>(
     }
   }
 
-  if completed(dataset, labeled_steps(dataset, topology.mode_count), edit rng) is some(parts) {
-    divisions.push(parts)
-  }
+  if completed(dataset, labeled, edit rng) is some(parts) { divisions.push(parts) }
 
   var best: Model<Parameters>? = none, highest = -F64.infinity()
   for parts in divisions {
-    model = model_of(dataset, topology, parts, edit rng) else continue
+    model = model_of(dataset, topology, labeled, parts, edit rng) else continue
     estimate = model.estimate(dataset.family, dataset.sequences) catch _ { continue }
     if estimate.log_likelihood > highest {
       highest = estimate.log_likelihood
@@ -115,11 +158,13 @@ fn divided<Observation: Owned, Parameters: Owned + Copy>(
 fn model_of<Observation: Owned, Parameters: Owned + Copy>(
   dataset: Dataset<Observation, Parameters>,
   topology: Topology,
+  labeled: [Part],
   regimes: [Part],
   edit rng: random.Rng,
 ) -> Model<Parameters>? {
+  claim if result is some(model) { identical(model.chain.topology, topology) }
+
   size = topology.mode_count
-  labeled = labeled_steps(dataset, size)
   regime_at = path_of(regimes)
   misses = labeled.map(steps => {
     List.filled_by(size, regime => F64(steps.count(step => regime_at[step] != regime)))
@@ -142,26 +187,34 @@ fn model_of<Observation: Owned, Parameters: Owned + Copy>(
   Model { chain, modes }
 }
 
-// Labels and forbidden transitions make the modes' order matter, and training can't change it. A
-// random order is seldom right, and a few labeled steps may look more like another mode. So this
-// trains briefly with no labels and nothing forbidden, and puts what it finds in order.
-fn renumbered<Observation: Owned + Copy, Parameters: Owned + Copy>(
+// Returns none if that fails. A mode can collapse just for want of its labels, which is no reason
+// to lose the start.
+fn from_renumbering<Observation: Owned + Copy, Parameters: Owned + Copy>(
   dataset: Dataset<Observation, Parameters>,
   topology: Topology,
+  labeled: [Part],
+  edit rng: random.Rng,
+) -> Model<Parameters>? {
+  modes = renumbered_modes(dataset, topology, labeled, edit rng) catch _ { return none }
+  Model { chain: guess_chain(topology, edit rng), modes }
+}
+
+// Trains briefly with no labels and nothing forbidden, and numbers what that finds to suit them.
+fn renumbered_modes<Observation: Owned + Copy, Parameters: Owned + Copy>(
+  dataset: Dataset<Observation, Parameters>,
+  topology: Topology,
+  labeled: [Part],
   edit rng: random.Rng,
 ) -> List<Parameters> fails Problem {
   mode_count = topology.mode_count
   sequences = dataset.sequences.map(sequence => Sequence { observations: sequence.observations })
   unlabeled = Dataset(dataset.family, sequences)
-  modes = guess_modes(unlabeled, mode_count, edit rng)
+  modes = modes_from_runs(unlabeled, List.filled(mode_count, Part()), edit rng)
   free = train(unlabeled, Model { chain: Chain.even(Topology { mode_count }), modes }, warm_up)
   estimate = free.model.estimate(dataset.family, sequences)
 
   weights = List.filled_by(mode_count, regime => weights_of(estimate, regime))
-  misses = labeled_steps(dataset, mode_count).map(steps => {
-    weights.map(in_regime => steps.sum(step => 1.0 - in_regime[step]))
-  })
-
+  misses = labeled.map(steps => weights.map(in_regime => steps.sum(step => 1.0 - in_regime[step])))
   evidence = Evidence { transitions: estimate.counts.transitions, misses }
   regimes = numbering.arrange(topology, evidence, edit rng)
 
@@ -172,20 +225,21 @@ fn renumbered<Observation: Owned + Copy, Parameters: Owned + Copy>(
   })
 }
 
-// Every allowed transition gets some chance, since training can never raise one from 0.
-fn guess_chain(topology: Topology, edit rng: random.Rng) -> Chain {
-  size = topology.mode_count
-  stickiness = 10.0 * F64(size) * rng.float().powi(3)
-  transitions = List.filled_by(size, from => {
-    List.filled_by(size, to => 1.0 + if from == to { stickiness } else { rng.float() })
-  })
-
-  Chain.from_counts(topology, Counts { initial: List.filled(size, 1.0), transitions })
+fn from_runs<Observation: Owned, Parameters: Owned + Copy>(
+  dataset: Dataset<Observation, Parameters>,
+  topology: Topology,
+  labeled: [Part],
+  edit rng: random.Rng,
+) -> Model<Parameters> fails Problem {
+  modes = modes_from_runs(dataset, labeled, edit rng)
+  Model { chain: guess_chain(topology, edit rng), modes }
 }
 
-fn guess_modes<Observation: Owned, Parameters: Owned + Copy>(
+// Starts each mode from the steps that are labeled with it, or else from a short run. As in
+// k-means++, a run is likelier to be picked where the modes so far fit badly.
+fn modes_from_runs<Observation: Owned, Parameters: Owned + Copy>(
   dataset: Dataset<Observation, Parameters>,
-  mode_count: Size,
+  labeled: [Part],
   edit rng: random.Rng,
 ) -> List<Parameters> fails Problem {
   size = dataset.observations.size
@@ -196,17 +250,16 @@ fn guess_modes<Observation: Owned, Parameters: Owned + Copy>(
   // out. Together they have up to this many times as much as its own.
   background = 10.0.pow(-1.0 - 7.0 * rng.float().powi(2))
 
-  labeled = labeled_steps(dataset, mode_count)
-  var order = List.filled_by(mode_count, mode => mode)
+  var order = List.filled_by(labeled.size, mode => mode)
   rng.shuffle(edit order)
   order.sort_by(mode => labeled[mode].is_empty())
 
   // A step's shortfall is how much worse the modes so far score it than one fitted to all the data.
   pooled = dataset.refit(order[0], List.filled(size, 1.0))
   pooled_scores = dataset.observations.map(observation => dataset.family.score(pooled, observation))
-  var shortfalls = List.filled(size, F64.infinity()), modes = List.filled(mode_count, pooled)
+  var shortfalls = List.filled(size, F64.infinity()), modes = List.filled(labeled.size, pooled)
   for mode in order {
-    choices: List<List<Int>> = if labeled[mode].is_empty() {
+    choices: List<Part> = if labeled[mode].is_empty() {
       List.filled_by(runs_tried, _ => pick_run(shortfalls, run_length, edit rng))
     } else {
       [labeled[mode]]
@@ -233,22 +286,19 @@ fn guess_modes<Observation: Owned, Parameters: Owned + Copy>(
 }
 
 // Any step is as good as another if no mode has been placed yet, or none falls short.
-fn pick_run(shortfalls: [F64], length: Int, edit rng: random.Rng) -> List<Int> {
+fn pick_run(shortfalls: [F64], length: Int, edit rng: random.Rng) -> Part {
   middle = rng.weighted(shortfalls) else rng.below(shortfalls.size)
   start = max(middle - length / 2, 0)
   List.filled_by(min(length, shortfalls.size - start), offset => start + offset)
 }
 
-// Lists the steps that are labeled with each mode, as positions in `dataset.observations`.
-fn labeled_steps<Observation: Owned, Parameters: Owned>(
-  dataset: Dataset<Observation, Parameters>,
-  mode_count: Size,
-) -> List<List<Int>> {
-  var steps = List.filled(mode_count, List<Int>()), offset = 0
-  for sequence in dataset.sequences {
-    for step, label in sequence.labels { steps[label].push(offset + step) }
-    offset += sequence.observations.size
-  }
+// Every allowed transition gets some chance, since training can never raise one from 0.
+fn guess_chain(topology: Topology, edit rng: random.Rng) -> Chain {
+  size = topology.mode_count
+  stickiness = 10.0 * F64(size) * rng.float().powi(3)
+  transitions = List.filled_by(size, from => {
+    List.filled_by(size, to => 1.0 + if from == to { stickiness } else { rng.float() })
+  })
 
-  steps
+  Chain.from_counts(topology, Counts { initial: List.filled(size, 1.0), transitions })
 }

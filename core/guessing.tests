@@ -12,7 +12,8 @@ test "a guess gives every allowed transition a chance" (seed: u32) {
 test "unless it's renumbered, a labeled mode starts from its labeled steps" (seed: u32) {
   var rng = random.new(seed)
   sequences = [sequence([0.0, 10.0], [(0, 2)]), sequence([0.0, 10.0, 20.0], [(2, 0)])]
-  modes = guess_modes(Dataset(normal(), sequences), 3, edit rng)
+  dataset = Dataset(normal(), sequences)
+  modes = modes_from_runs(dataset, labeled_steps(dataset, 3), edit rng)
   expect modes[0].mean.is_near(20.0, 2.0) and modes[2].mean.is_near(0.0, 2.0)
 }
 
