@@ -1,4 +1,5 @@
-import ./core/samples { Normal, normal, only_onward, sequence, simulated, transitions }
+import ./core/samples { Normal, normal, sequence, simulated, transitions }
+import ./tests/machines { only_onward }
 
 fn two_regimes(edit rng: random.Rng, count: Size, steps: Size) -> List<Sequence<F64>> {
   List.filled_by(count, _ => simulated(edit rng, [0.0, 4.0], [[0.95, 0.05], [0.2, 0.8]], steps))

@@ -1,4 +1,5 @@
-import ./samples { log, poisson }
+import ./samples { log }
+import /tests/machines { poisson }
 
 fn worth(is_picked: [Bool], gains: [F64], begins_sequence: [Bool], switch_cost: F64) -> F64 {
   var total = 0.0

@@ -1,5 +1,6 @@
 import ./chain { Chain }
-import ./samples { Normal, normal, only_onward }
+import ./samples { Normal, normal }
+import /tests/machines { only_onward }
 
 // Some sequences, the mode behind each of their steps, and the model that made them.
 data Simulation { sequences: List<Sequence<F64>>, paths: List<List<Size>>, truth: Model<Normal> }

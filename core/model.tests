@@ -1,6 +1,7 @@
 import ./all_paths { are_near }
 import ./chain { Topology }
-import ./samples { Normal, log, normal, poisson, score_normal, sequence }
+import ./samples { Normal, log, normal, score_normal, sequence }
+import /tests/machines { poisson }
 
 fn low_and_high() -> Model<Normal> {
   counts = Counts { initial: [1.0, 3.0], transitions: [[9.0, 1.0], [3.0, 7.0]] }

@@ -1,5 +1,5 @@
 import ./chain { Counts, Transition }
-import ./samples { only_onward }
+import /tests/machines { only_onward }
 
 // The regimes follow one another in the order 3, 0, 2, 1, and no step is labeled.
 fn in_a_line() -> Evidence {

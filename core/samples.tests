@@ -1,9 +1,9 @@
 // Some families and some simulated data, for the tests to share.
 
-import math
 import random
 import ./chain { Chain, Counts, Topology, Transition }
 import ./model { Family, Model, Sequence }
+import /tests/machines { fully_labeled }
 
 pub data Normal { mean: F64, deviation: F64 = 1.0 }
 
@@ -30,20 +30,6 @@ pub fn normal(min_deviation: F64 = 0.05) -> Family<F64, Normal> {
 
 pub fn sequence(observations: [F64], labels: [(Size, Size)] = []) -> Sequence<F64> {
   Sequence { observations, labels: Map.of_pairs(labels) }
-}
-
-// These are the README's two functions, for the faults of each day.
-pub fn score_poisson(rate: F64, faults: Int) -> F64 {
-  F64(faults) * rate.ln() - rate - F64(faults + 1).ln_gamma()
-}
-
-fn refit_poisson(days: [Int], weights: [F64]) -> F64? {
-  total = math.sum_of_pairs(days, weights, (faults, weight) => F64(faults) * weight)
-  max(total / weights.sum(), 1e-9)
-}
-
-pub fn poisson() -> Family<Int, F64> {
-  Family { score: score_poisson, refit: refit_poisson, parameter_count: 1 }
 }
 
 pub fn log(faults: [Int], labels: [(Size, Size)] = []) -> Sequence<Int> {
@@ -84,9 +70,7 @@ pub fn six_numbers(is_strict: Bool) -> Family<Int, Range> {
 pub fn two_levels() -> Sequence<Int> { log(List.filled_by(200, t => 1 + t % 6 + t / 100 * 100)) }
 
 pub fn labeled_by_level() -> Sequence<Int> {
-  var sequence = two_levels()
-  for step in 0..200 { sequence.labels[step] = step / 100 }
-  sequence
+  fully_labeled(two_levels().observations, List.filled_by(200, t => Size(t / 100)))
 }
 
 pub fn transitions(pairs: [(Size, Size)]) -> List<Transition> {
@@ -107,16 +91,6 @@ pub fn simulated(
   }
 
   Sequence { observations }
-}
-
-// Forbids all but staying in a mode and moving on to the next.
-pub fn only_onward(mode_count: Size) -> List<Transition> {
-  List
-    .filled_by(mode_count * mode_count, at => Transition {
-      from: at / mode_count,
-      to: at % mode_count,
-    })
-    .filter(move => not (0 <= move.to - move.from <= 1))
 }
 
 // Some transitions are forbidden, and some are nearly too rare for a float.

@@ -1,20 +1,9 @@
 // Compares one mode and two on long logs with rare faults. test/rare_faults.sh runs it, and
 // slow/rare_faults.sh does with more seeds.
 
-import math
 import random
-import regimes { Family, Fit, Sequence, Transition }
-
-fn score(rate: F64, faults: Int) -> F64 {
-  F64(faults) * rate.ln() - rate - F64(faults + 1).ln_gamma()
-}
-
-fn refit(days: [Int], weights: [F64]) -> F64? {
-  total = math.sum_of_pairs(days, weights, (faults, weight) => F64(faults) * weight)
-  max(total / weights.sum(), 1e-9)
-}
-
-const family = Family { score, refit, parameter_count: 1 }
+import regimes { Fit, Sequence, Transition }
+import /tests/machines { fully_labeled, poisson }
 
 // `period` gives the number of steps from one fault to the next, at each step.
 fn expect_modes(
@@ -26,7 +15,7 @@ fn expect_modes(
 ) {
   var rng = random.new(seed)
   log = Sequence { observations: List.filled_by(40_000, step => Int(step % period(step) == 50)) }
-  comparison = regimes.compare(family, [log], [1, 2], edit rng)
+  comparison = regimes.compare(poisson(), [log], [1, 2], edit rng)
   fit = comparison.recommended() else panic("nothing is recommended")
   if not has_rates(fit, rates) or not fit.rating.log_likelihood.is_near(log_likelihood, tolerance) {
     panic("seed {seed} gives rates of {fit.model.modes}, and not {rates}:\n{comparison}")
@@ -57,14 +46,13 @@ fn expect_long_stays(seed: Int) {
     modes = List.filled_by(stay_count * stay, step => Size((first + step / stay) % 2))
     observations = modes.map(mode => Int(rng.chance([10.0, 100.0][mode] / F64(stay))))
     logs.push(Sequence { observations })
-    labels = Map.of_pairs(List.filled_by(modes.size, step => (Size(step), modes[step])))
-    labeled.push(Sequence { observations, labels })
+    labeled.push(fully_labeled(observations, modes))
   }
 
   forbidden: List<Transition> = if is_one_way { [Transition { from: 1, to: 0 }] } else { [] }
-  truth = regimes.compare(family, labeled, [2], edit rng, forbidden).fits[0].model
-  target = truth.estimate(family, logs).log_likelihood
-  found = regimes.compare(family, logs, [2], edit rng, forbidden).fits[0].rating.log_likelihood
+  truth = regimes.compare(poisson(), labeled, [2], edit rng, forbidden).fits[0].model
+  target = truth.estimate(poisson(), logs).log_likelihood
+  found = regimes.compare(poisson(), logs, [2], edit rng, forbidden).fits[0].rating.log_likelihood
   if found < target - 1.0 {
     panic("seed {seed} gives {found}, and the true labels give {target}")
   }

@@ -1,40 +1,14 @@
 // Watches a million steps, and looks a billion ahead with ten modes. test/watch.sh runs it.
 
-import math
-import random
-import regimes { Family, Model, Sequence, Transition, Watch }
-
-fn score(rate: F64, faults: Int) -> F64 {
-  F64(faults) * rate.ln() - rate - F64(faults + 1).ln_gamma()
-}
-
-fn refit(days: [Int], weights: [F64]) -> F64? {
-  total = math.sum_of_pairs(days, weights, (faults, weight) => F64(faults) * weight)
-  max(total / weights.sum(), 1e-9)
-}
-
-const family = Family { score, refit, parameter_count: 1 }
-
-// Fits one labeled life of a machine that never skips a stage or goes back.
-fn wear_model(faults: [Int], stages: [Size]) -> Model<F64> {
-  count = stages[stages.size - 1] + 1
-  var life = Sequence { observations: faults }, forbidden = List<Transition>(), rng = random.new(1)
-  for step, stage in stages { life.labels[step] = stage }
-  for from in 0..count {
-    for to in 0..count {
-      if to != from and to != from + 1 { forbidden.push(Transition { from, to }) }
-    }
-  }
-
-  regimes.compare(family, [life], [count], edit rng, forbidden).fits[0].model_for_new_sequences()
-}
+import regimes { Watch }
+import /tests/machines { score_poisson, wear_model }
 
 fn check(what: Str, found: F64, expected: F64, tolerance: F64) {
   if not found.is_near(expected, tolerance) { panic("{what} is {found}, not {expected}") }
 }
 
 fn watch_a_million() {
-  var watch = Watch(wear_model([1, 1, 1, 4, 4, 4, 4, 9], [0, 0, 0, 1, 1, 1, 1, 2]), score)
+  var watch = Watch(wear_model(), score_poisson)
   for _ in 0..1_000_000 { watch.observe(1) }
   check("the log-likelihood", watch.log_likelihood, -1470003.42, 0.01)
   latest = watch.latest else panic("there's no latest step")
@@ -46,7 +20,7 @@ fn watch_a_million() {
 // Each stage is left with a chance of 3/4.
 fn look_a_billion_ahead() {
   stages = List.filled_by(10, stage => Size(stage))
-  var watch = Watch(wear_model(stages.map(stage => Int(stage)), stages), score)
+  var watch = Watch(wear_model(stages.map(stage => Int(stage)), stages), score_poisson)
   watch.miss(label: 0)
   check("the forecast", watch.forecast(1_000_000_000)[9], 1.0, 1e-9)
   check("the risk", watch.risk([5], 1_000_000_000), 1.0, 1e-9)
@@ -58,7 +32,7 @@ fn look_past_long_stays() {
   stages = List.filled_by(10, stage => Size(stage))
   var model = wear_model(stages.map(stage => Int(stage)), stages)
   for stage in 0..9 { model = model.with_stay(stage, 1e9) }
-  var watch = Watch(model, score)
+  var watch = Watch(model, score_poisson)
   watch.miss(label: 0)
   check("the risk", watch.risk([1], 1_000_000_000), 1.0 - (-1.0).exp(), 1e-7)
   check("the wait", watch.wait([9]) else panic("there's no wait"), 9e9, 1e-3)

@@ -2,7 +2,8 @@
 
 import random
 import regimes { Watch }
-import /core/samples { log, poisson, score_poisson }
+import ./machines { poisson, score_poisson }
+import /core/samples { log }
 
 test "a long estimate doesn't drift from the right answer, or from a watch's" {
   set_time_limit(120s)

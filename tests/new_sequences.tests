@@ -1,19 +1,13 @@
 // Checks the model that a fit gives for new sequences, on fault counts with the README's functions.
 
 import random
-import regimes { Comparison, Fit, Options, Position, Transition }
+import regimes { Comparison, Options, Position }
+import ./machines { fit_sound_then_worn, only_onward, poisson }
 import /core/all_paths { are_near }
-import /core/samples { log, only_onward, poisson, transitions }
-
-// One machine is sound for four days, and then worn for two.
-fn fit_one_life(seed: u64, forbidden: [Transition] = []) -> Fit<F64> {
-  var rng = random.new(seed)
-  life = log([1, 1, 1, 1, 30, 30], [(0, 0), (1, 0), (2, 0), (3, 0), (4, 1), (5, 1)])
-  regimes.fit(poisson(), [life], 2, edit rng, forbidden)
-}
+import /core/samples { log, transitions }
 
 test "a new log can begin in a mode that no old one did" {
-  fit = fit_one_life(each(1, 2, 3))
+  fit = fit_sound_then_worn(each(1, 2, 3))
   model = fit.model_for_new_sequences()
   expect are_near([model.modes], [[1.0, 30.0]])
   expect are_near([model.chain.initial], [[0.75, 0.25]])
@@ -27,7 +21,7 @@ test "a new log can begin in a mode that no old one did" {
 }
 
 test "a new log's labels can show a start and a recovery that no old one did" {
-  fit = fit_one_life(each(1, 2, 3))
+  fit = fit_sound_then_worn(each(1, 2, 3))
   recovery = [log([30, 1], [(0, 1), (1, 0)])]
   found = fit.model_for_new_sequences().estimate(poisson(), recovery)
   expect found.log_likelihood.is_near(-6.3949, 1e-4)
@@ -35,7 +29,7 @@ test "a new log's labels can show a start and a recovery that no old one did" {
 }
 
 test "a recovery that's forbidden is refused in a new log too" {
-  model = fit_one_life(each(1, 2, 3), transitions([(1, 0)])).model_for_new_sequences()
+  model = fit_sound_then_worn(each(1, 2, 3), transitions([(1, 0)])).model_for_new_sequences()
   expect model.chain.transitions[1] == [0.0, 1.0]
   recovery = [log([30, 1], [(0, 1), (1, 0)])]
   expect model.estimate(poisson(), recovery) fails :impossible(Position { sequence: 0, step: 1 })

@@ -2,7 +2,8 @@
 
 import random
 import regimes { Options }
-import /core/samples { log, poisson }
+import ./machines { poisson }
+import /core/samples { log }
 
 test "a single start often gets past odd labels, even when nothing is forbidden" {
   // A high count in a quiet stretch is labeled 0, and a low count in a busy stretch is labeled 1.

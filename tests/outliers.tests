@@ -2,7 +2,8 @@
 
 import random
 import regimes { Family, Options, Sequence }
-import /core/samples { log, poisson }
+import ./machines { poisson }
+import /core/samples { log }
 
 // These two treat a missing count as the README advises.
 fn score_if_read(rate: F64, faults: Int?) -> F64 { poisson().score(rate, faults else return 0.0) }

@@ -2,17 +2,16 @@
 
 import random
 import regimes { Fit, Model, Position, Watch }
+import ./machines { fit_life, poisson, score_poisson }
 import /core/all_paths { are_near }
-import /core/samples { log, poisson, score_poisson, transitions }
+import /core/samples { log, transitions }
 
 // One machine goes through three stages, and is still in the last when its log ends.
-fn fit_one_life(forbidden: [(Size, Size)] = []) -> Fit<F64> {
-  var rng = random.new(1), life = log([1, 1, 1, 4, 4, 4, 4, 9, 9])
-  for step, stage in [0, 0, 0, 1, 1, 1, 1, 2, 2] { life.labels[step] = stage }
-  regimes.fit(poisson(), [life], 3, edit rng, transitions(forbidden))
+fn fit_three_stages(forbidden: [(Size, Size)] = []) -> Fit<F64> {
+  fit_life([1, 1, 1, 4, 4, 4, 4, 9, 9], [0, 0, 0, 1, 1, 1, 1, 2, 2], transitions(forbidden))
 }
 
-fn open_model() -> Model<F64> { fit_one_life().model_for_new_sequences() }
+fn open_model() -> Model<F64> { fit_three_stages().model_for_new_sequences() }
 
 // Labels each day with the stage whose rate it has.
 fn watching(model: Model<F64>, faults: [Int]) -> Watch<Int, F64> {
@@ -31,7 +30,7 @@ fn has_chances(model: Model<F64>, from: Size, expected: List<F64>) -> Bool {
 }
 
 test "a longer stay puts off what follows it, and leaves the fit as it was" {
-  fit = fit_one_life()
+  fit = fit_three_stages()
   model = fit.model.with_stay(1, 20.0)
   expect model.chain.transitions[1] == [0.0, 0.95, 0.05]
   expect is_about(model.chain.typical_stay(1), 20.0)
@@ -57,7 +56,7 @@ test "an estimate goes by the stay that was set" {
 }
 
 test "a mode that was never left is left for the others evenly" {
-  own = fit_one_life().model
+  own = fit_three_stages().model
   model = own.with_stay(2, 10.0)
   expect has_chances(model, 2, [0.05, 0.05, 0.9])
   expect is_about(watching(model, [1, 4, 9]).wait([0]), 24.0)
@@ -118,12 +117,12 @@ test "a stay has to be finite, and at least 1" {
 }
 
 test "an even share leaves out a transition that's forbidden" {
-  model = fit_one_life([(2, 0)]).model.with_stay(2, 10.0)
+  model = fit_three_stages([(2, 0)]).model.with_stay(2, 10.0)
   expect model.chain.transitions[2] == [0.0, 0.1, 0.9]
 }
 
 test "a mode that's forbidden to be left gets no stay" {
-  fit = fit_one_life([(2, 0), (2, 1)])
+  fit = fit_three_stages([(2, 0), (2, 1)])
   steps = each(1.0, 10.0)
   expect fit.model.with_stay(2, steps) fails :leaving_forbidden(2)
   expect fit.model_for_new_sequences().with_stay(2, steps) fails :leaving_forbidden(2)
@@ -145,8 +144,7 @@ test "a stay that's wrong in two ways is refused for the first" {
   expect lone.with_stay(0, 0.5) fails :only_one_mode
 
   // Mode 0 can't be stayed in, and mode 1 can't be left.
-  life = log([1, 9, 9], [(0, 0), (1, 1), (2, 1)])
-  model = regimes.fit(poisson(), [life], 2, edit rng, transitions([(0, 0), (1, 0)])).model
+  model = fit_life([1, 9, 9], [0, 1, 1], transitions([(0, 0), (1, 0)])).model
   expect model.with_stay(1, 0.5) fails :bad_stay
   expect model.with_stay(0, F64.infinity()) fails :bad_stay
 }

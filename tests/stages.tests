@@ -2,8 +2,9 @@
 
 import random
 import regimes
+import ./machines { only_onward, poisson }
 import ./truth { expect_truth_is_found }
-import /core/samples { log, only_onward, poisson }
+import /core/samples { log }
 
 test "stages that only run one way are found in order, whatever their lengths" {
   set_time_limit(120s)

@@ -2,8 +2,9 @@
 
 import random
 import regimes { Fit, Options, Sequence, Stopping, Transition }
+import ./machines { poisson, score_poisson }
 import /core/all_paths
-import /core/samples { log, poisson, score_poisson }
+import /core/samples { log }
 
 // Returns the stay of the mode with the lower rate, and then the other's.
 fn low_and_high_stays(fit: Fit<F64>) -> (F64?, F64?) {

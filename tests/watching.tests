@@ -1,23 +1,9 @@
 // Watches sequences as a user would, mostly with the README's functions.
 
 import random
-import regimes { Fit, Model, Position, Step, Watch }
-import /core/samples { labeled_by_level, log, poisson, ranges, score_poisson, transitions }
-
-// A machine goes through three stages, and never skips one or goes back.
-fn wear_model(faults: [Int] = [1, 1, 1, 4, 4, 4, 4, 9]) -> Model<F64> {
-  var rng = random.new(1)
-  life = log(faults, [(0, 0), (1, 0), (2, 0), (3, 1), (4, 1), (5, 1), (6, 1), (7, 2)])
-  forbidden = transitions([(0, 2), (1, 0), (2, 0), (2, 1)])
-  regimes.fit(poisson(), [life], 3, edit rng, forbidden).model_for_new_sequences()
-}
-
-// One machine is sound for four days, and then worn for two.
-fn fit_one_life() -> Fit<F64> {
-  var rng = random.new(1)
-  life = log([1, 1, 1, 1, 30, 30], [(0, 0), (1, 0), (2, 0), (3, 0), (4, 1), (5, 1)])
-  regimes.fit(poisson(), [life], 2, edit rng)
-}
+import regimes { Model, Position, Step, Watch }
+import ./machines { fit_sound_then_worn, poisson, score_poisson, wear_model }
+import /core/samples { labeled_by_level, log, ranges }
 
 fn latest(watch: Watch<Int, F64>) -> Step { watch.latest else panic("there's no step yet") }
 
@@ -57,7 +43,7 @@ test "a label holds for its step, and a step that's refused changes nothing" {
 }
 
 test "a fit's own model refuses a start that its data never showed" {
-  var watch = Watch(fit_one_life().model, score_poisson)
+  var watch = Watch(fit_sound_then_worn().model, score_poisson)
   expect watch.observe(30, label: 1) fails :impossible(Position { sequence: 0, step: 0 })
   expect watch.latest is none
 }
@@ -142,7 +128,7 @@ test "a forecast has the starting chances before any step, and nothing that's fo
 }
 
 test "a far forecast has the chances of the long run" {
-  watch = watching(fit_one_life().model_for_new_sequences(), [1], label: 0)
+  watch = watching(fit_sound_then_worn().model_for_new_sequences(), [1], label: 0)
   expect watch.forecast(3)[1].is_near(0.49575, 1e-4)
   far = watch.forecast(1_000_000_000)
   expect far[0].is_near(5.0 / 11.0, 1e-9) and far[1].is_near(6.0 / 11.0, 1e-9)
@@ -153,7 +139,7 @@ test "a risk counts a visit that has ended, and not the latest step" {
   expect watch.risk([2], 5).is_near(0.8704, 1e-4)
   expect watch.risk([1], 5).is_near(0.5385, 1e-4)
 
-  sound = watching(fit_one_life().model_for_new_sequences(), [1], label: 0)
+  sound = watching(fit_sound_then_worn().model_for_new_sequences(), [1], label: 0)
   expect sound.risk([1], 3).is_near(0.657, 1e-4)
   expect sound.risk([1], 1_000_000_000) == 1.0
 }
@@ -192,7 +178,7 @@ test "a wait is for the first coming step in its set" {
   expect new.wait([]) fails :empty_set
   expect new.wait([3]) fails :set_without_mode(3)
 
-  sound = watching(fit_one_life().model_for_new_sequences(), [1], label: 0)
+  sound = watching(fit_sound_then_worn().model_for_new_sequences(), [1], label: 0)
   expect waits_about(sound, [1], 3.3333) and waits_about(sound, [0], 2.2)
 }
 
