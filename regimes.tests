@@ -1,13 +1,9 @@
-import ./core/samples { Normal, normal, sequence, simulated, transitions }
+import ./core/samples { Normal, normal, sequence, simulated, transitions, two_regimes }
 import ./tests/machines { only_onward }
-
-fn two_regimes(edit rng: random.Rng, count: Size, steps: Size) -> List<Sequence<F64>> {
-  List.filled_by(count, _ => simulated(edit rng, [0.0, 4.0], [[0.95, 0.05], [0.2, 0.8]], steps))
-}
 
 test "a fit finds the model behind the data, and one label names its modes" {
   var rng = random.new(1)
-  var sequences = two_regimes(edit rng, 10, 300)
+  var sequences = two_regimes(edit rng, [300; 10])
   low = each(0, 1)
   sequences[0].labels[0] = low
   found = fit(normal(), sequences, 2, edit rng, options: Options { starts: 4 })
@@ -30,7 +26,7 @@ test "sequences that each stay in one regime give no chance of switching" {
 
 test "the probabilities and the rating are the returned model's, even if training is cut short" {
   var rng = random.new(1)
-  sequences = two_regimes(edit rng, 2, 50)
+  sequences = two_regimes(edit rng, [50, 50])
   options = Options { starts: 4, stopping: Stopping { max_iterations: each(0, 1, 500) } }
   found = fit(normal(), sequences, 3, edit rng, options: options)
   again = found.model.estimate(normal(), sequences)
@@ -40,7 +36,7 @@ test "the probabilities and the rating are the returned model's, even if trainin
 
 test "the same random numbers give the same fit, and others give other starts" {
   var rng = random.new(1), first = random.new(2), second = random.new(2)
-  sequences = two_regimes(edit rng, 2, 50)
+  sequences = two_regimes(edit rng, [50, 50])
   found = fit(normal(), sequences, 2, edit first)
   expect fit(normal(), sequences, 2, edit second) == found
   expect fit(normal(), sequences, 2, edit second).starts != found.starts
@@ -90,7 +86,7 @@ test "a reading that rounding repeats seldom gets a mode of its own, even with a
   set_time_limit(120s)
   var rng = random.new(1), right = 0
   for _ in 0..10 {
-    rounded = sequence(two_regimes(edit rng, 1, 300)[0].observations.map(x => x.round_to(1)))
+    rounded = sequence(two_regimes(edit rng, [300])[0].observations.map(x => x.round_to(1)))
     found = compare(normal(min_deviation: 1e-3), [rounded], [2, 3], edit rng)
     if found.recommended()?.model.modes.size == 2 { right += 1 }
   }
@@ -100,7 +96,7 @@ test "a reading that rounding repeats seldom gets a mode of its own, even with a
 
 test "counts are sorted and fitted once each, just as they would be alone" {
   var rng = random.new(1), first = random.new(2), second = random.new(2)
-  sequences = two_regimes(edit rng, 2, 30)
+  sequences = two_regimes(edit rng, [30, 30])
   found = compare(normal(), sequences, [2, 1, 2], edit first)
   expect found.fits.map(one => one.model.modes.size) == [1, 2]
   expect found.fits[1] == fit(normal(), sequences, 2, edit second)
@@ -165,7 +161,7 @@ test "eight modes are all found" {
 
 test "a forbidden transition doesn't affect a count that lacks one of its modes" {
   var rng = random.new(1), first = random.new(2), second = random.new(2)
-  sequences = two_regimes(edit rng, 2, 20)
+  sequences = two_regimes(edit rng, [20, 20])
   found = compare(normal(), sequences, [2, 3], edit first, transitions([(0, 2)]))
   expect found.fits[0].starts == fit(normal(), sequences, 2, edit second).starts
 }

@@ -28,6 +28,10 @@ pub fn normal(min_deviation: F64 = 0.05) -> Family<F64, Normal> {
   Family { score: score_normal, refit: refit_normal(_, _, min_deviation), parameter_count: 2 }
 }
 
+fn decline(_observations: [F64], _weights: [F64]) -> Normal? { none }
+
+pub fn always_declining() -> Family<F64, Normal> { Family { ..normal(), refit: decline } }
+
 pub fn sequence(observations: [F64], labels: [(Size, Size)] = []) -> Sequence<F64> {
   Sequence { observations, labels: Map.of_pairs(labels) }
 }
@@ -91,6 +95,15 @@ pub fn simulated(
   }
 
   Sequence { observations }
+}
+
+// Simulates a sequence of each length, in modes whose means are 0 and 4.
+pub fn two_regimes(
+  edit rng: random.Rng,
+  lengths: [Size],
+  chances: [List<F64>] = [[0.95, 0.05], [0.2, 0.8]],
+) -> List<Sequence<F64>> {
+  lengths.map(steps => simulated(edit rng, [0.0, 4.0], chances, steps))
 }
 
 // Some transitions are forbidden, and some are nearly too rare for a float.

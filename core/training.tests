@@ -1,6 +1,6 @@
 import random
 import ./chain { Topology }
-import ./samples { Normal, normal, sequence, simulated, transitions }
+import ./samples { Normal, always_declining, normal, sequence, simulated, transitions }
 
 fn model_with(means: List<F64>, forbidden: [(Size, Size)] = []) -> Model<Normal> {
   topology = Topology { mode_count: means.size, forbidden: Set.of(transitions(forbidden)) }
@@ -99,11 +99,9 @@ test "a mode with no weight keeps its parameters" {
   expect trained.model.modes[1] == Normal { mean: 1e6 }
 }
 
-fn decline(_observations: [F64], _weights: [F64]) -> Normal? { none }
-
 test "training fails if the refit function declines" {
   sequences = [sequence([0.0])]
-  dataset = Dataset(Family { ..normal(), refit: decline }, sequences)
+  dataset = Dataset(always_declining(), sequences)
   expect train(dataset, model_with([0.0]), Stopping {}) fails :refit_declined(0)
 }
 

@@ -2,10 +2,10 @@
 
 import random
 import regimes { Criterion, Fit, Options, Sequence, Stopping, Transition }
-import /core/samples { Normal, normal, sequence, simulated, transitions }
+import /core/samples { Normal, normal, sequence, transitions, two_regimes }
 
-fn two_regimes(edit rng: random.Rng) -> List<Sequence<F64>> {
-  [9, 0, 6].map(steps => simulated(edit rng, [0.0, 4.0], [[0.7, 0.3], [0.3, 0.7]], steps))
+fn short_sequences(edit rng: random.Rng) -> List<Sequence<F64>> {
+  two_regimes(edit rng, [9, 0, 6], [[0.7, 0.3], [0.3, 0.7]])
 }
 
 fn random_options(edit rng: random.Rng) -> Options {
@@ -46,7 +46,7 @@ fn plain_rating(
 
 test "with any options, the best fit that uses every mode is recommended" (seed: u32) {
   var rng = random.new(seed)
-  sequences = two_regimes(edit rng)
+  sequences = short_sequences(edit rng)
   options = random_options(edit rng)
   forbidden = transitions([(1, 1), (0, 2), (3, 0)]).first_items(rng.below(4))
   found = regimes.compare(normal(), sequences, [2, 3, 4], edit rng, forbidden, options)
@@ -61,7 +61,7 @@ test "with any options, the best fit that uses every mode is recommended" (seed:
 
 test "with any options, a comparison has the fits that `fit` gives" (seed: u32) {
   var rng = random.new(seed), compared = random.new(seed)
-  sequences = two_regimes(edit rng)
+  sequences = short_sequences(edit rng)
   options = random_options(edit rng)
   found = regimes.compare(normal(), sequences, [3, 1, 2], edit compared, options: options)
   for count in 1..=3 {
@@ -76,7 +76,7 @@ test "with any options, a comparison has the fits that `fit` gives" (seed: u32) 
 test "the likeliest start that uses every mode is kept, or else the likeliest of all" {
   var rng = random.new(1), passed_over = 0, fallen_back = 0
   for _ in 0..400 {
-    sequences = two_regimes(edit rng)
+    sequences = short_sequences(edit rng)
     options = random_options(edit rng)
     fit = regimes.fit(normal(), sequences, 3, edit rng, options: options)
     ranked = fit.starts.sorted_by(start => -start.log_likelihood)
@@ -97,7 +97,7 @@ test "the likeliest start that uses every mode is kept, or else the likeliest of
 
 fn fit_within(max_iterations: Size) -> Fit<Normal> {
   var rng = random.new(1)
-  sequences = two_regimes(edit rng)
+  sequences = short_sequences(edit rng)
   options = Options { starts: 1, stopping: Stopping { max_iterations } }
   regimes.fit(normal(), sequences, 2, edit rng, options: options)
 }

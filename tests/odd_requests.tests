@@ -3,11 +3,11 @@
 
 import random
 import regimes { Family, Options, Sequence, Stopping, Transition }
+import ./helpers { DrawnStep, SmallMode, sequence_of }
 import /core/all_paths { are_near }
 
 type Symbol = rest | walk | run
-type SmallMode = Int where 0 <= it <= 2
-data Step { symbol: Symbol?, label: SmallMode? }
+type Step = DrawnStep<Symbol?>
 
 fn score(chances: List<F64>, observation: Symbol?) -> F64 {
   if observation is some(symbol) { chances[Int(symbol)].ln() } else { 0.0 }
@@ -21,15 +21,6 @@ fn refit(observations: [Symbol?], weights: [F64]) -> List<F64>? {
 
   total = counts.sum()
   counts.map(count => if total == 0.0 { 1.0 / 3.0 } else { count / total })
-}
-
-fn sequence_of(steps: [Step]) -> Sequence<Symbol?> {
-  var sequence = Sequence { observations: steps.map(step => step.symbol) }
-  for at, step in steps {
-    if step.label is some(label) { sequence.labels[at] = label }
-  }
-
-  sequence
 }
 
 // Says whether every mode has a successor, and every sequence has a path through its labels.
@@ -116,7 +107,7 @@ test "the model for new sequences follows its rule, and refuses only what's forb
       allowed = modes.filter(to => not forbidden.has(Transition { from, to }))
       for to in modes {
         // With both observations missing, only the chances can rule these labels out.
-        move = [sequence_of([Step { symbol: none, label: from }, Step { symbol: none, label: to }])]
+        move = [sequence_of([from, to].map(label => Step { observation: none, label }))]
         if allowed.has(to) {
           chance = (counts[to] + 1.0 / F64(allowed.size)) / (counts.sum() + 1.0)
           expect model.chain.transitions[from][to].is_near(chance, 1e-12)

@@ -2,7 +2,7 @@
 
 import random
 import regimes { Family, Options, Position, Problem, Transition }
-import /core/samples { Normal, normal, sequence, transitions }
+import /core/samples { Normal, always_declining, normal, sequence, transitions }
 
 test "a transition can be forbidden just when the largest count has both of its modes" {
   var rng = random.new(1)
@@ -45,12 +45,10 @@ test "a label that can't be kept is refused, with its position" {
   expect regimes.fit(normal(), labeled, 2, edit rng, transitions([(0, 1)])) fails :impossible(at)
 }
 
-fn decline(_observations: [F64], _weights: [F64]) -> Normal? { none }
-
 // Each start is declined for whichever mode it happens to try first.
 fn declined(seed: Int, starts: Size) -> Problem? {
   var rng = random.new(seed)
-  family = Family { ..normal(), refit: decline }
+  family = always_declining()
   _ = regimes.fit(family, [sequence([0.0])], 9, edit rng, options: Options { starts }) catch why {
     return why
   }

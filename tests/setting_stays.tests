@@ -1,7 +1,8 @@
 // Sets how long a mode lasts as a user would, with the README's functions.
 
 import random
-import regimes { Fit, Model, Position, Watch }
+import regimes { Fit, Model, Position }
+import ./helpers { is_about, watching }
 import ./machines { fit_life, poisson, score_poisson }
 import /core/all_paths { are_near }
 import /core/samples { log, transitions }
@@ -13,18 +14,6 @@ fn fit_three_stages(forbidden: [(Size, Size)] = []) -> Fit<F64> {
 
 fn open_model() -> Model<F64> { fit_three_stages().model_for_new_sequences() }
 
-// Labels each day with the stage whose rate it has.
-fn watching(model: Model<F64>, faults: [Int]) -> Watch<Int, F64> {
-  var watch = Watch(model, score_poisson)
-  for each in faults {
-    watch.observe(each, label: [1, 4, 9].find(each) else panic("no such stage"))
-  }
-
-  watch
-}
-
-fn is_about(found: F64?, expected: F64) -> Bool { found is some(x) and x.is_near(expected, 1e-4) }
-
 fn has_chances(model: Model<F64>, from: Size, expected: List<F64>) -> Bool {
   are_near([model.chain.transitions[from]], [expected])
 }
@@ -34,11 +23,11 @@ test "a longer stay puts off what follows it, and leaves the fit as it was" {
   model = fit.model.with_stay(1, 20.0)
   expect model.chain.transitions[1] == [0.0, 0.95, 0.05]
   expect is_about(model.chain.typical_stay(1), 20.0)
-  expect is_about(watching(model, [1]).wait([2]), 23.0)
-  expect is_about(watching(model, [1]).risk([2], 5), 0.1129)
+  expect is_about(watching(model, [1], labels: [0]).wait([2]), 23.0)
+  expect is_about(watching(model, [1], labels: [0]).risk([2], 5), 0.1129)
 
-  expect is_about(watching(fit.model, [1]).wait([2]), 7.0)
-  expect is_about(watching(fit.model, [1]).risk([2], 5), 0.4458)
+  expect is_about(watching(fit.model, [1], labels: [0]).wait([2]), 7.0)
+  expect is_about(watching(fit.model, [1], labels: [0]).risk([2], 5), 0.4458)
   stays = fit.typical_stays()
   expect is_about(stays[0], 3.0) and is_about(stays[1], 4.0) and stays[2] is none
 }
@@ -59,8 +48,8 @@ test "a mode that was never left is left for the others evenly" {
   own = fit_three_stages().model
   model = own.with_stay(2, 10.0)
   expect has_chances(model, 2, [0.05, 0.05, 0.9])
-  expect is_about(watching(model, [1, 4, 9]).wait([0]), 24.0)
-  expect watching(own, [1, 4, 9]).wait([0]) is none
+  expect is_about(watching(model, [1, 4, 9], labels: [0, 1, 2]).wait([0]), 24.0)
+  expect watching(own, [1, 4, 9], labels: [0, 1, 2]).wait([0]) is none
 }
 
 test "in the model for new sequences, leftovers of training don't pick a mode's exit" {
@@ -87,7 +76,7 @@ test "a very long stay keeps its leading digits" {
   model = open_model().with_stay(1, 1e20)
   chances = model.chain.transitions[1]
   expect chances[0].is_near(2e-21, 2e-25) and chances[2].is_near(8e-21, 8e-25)
-  watch = watching(model, [4])
+  watch = watching(model, [4], labels: [1])
   expect watch.wait([0, 2]) is some(steps) and steps.is_near(1e20, 1e16)
   expect watch.risk([0, 2], 1_000_000_000).is_near(1e-11, 1e-15)
   expect has_chances(model.with_stay(1, 1e300).with_stay(1, 10.0), 1, [0.02, 0.9, 0.08])
@@ -96,10 +85,12 @@ test "a very long stay keeps its leading digits" {
 test "a watch and an estimate agree on leaving a mode, however long its stay" {
   steps = each(1e20, 1e300, F64.max_value())
   model = open_model().with_stay(1, steps)
-  exact = watching(model, [4]).log_likelihood + 0.8.ln() - steps.ln() + score_poisson(9.0, 9)
-  expect is_about(watching(model, [4, 9]).log_likelihood, exact)
+  exact =
+    watching(model, [4], labels: [1]).log_likelihood + 0.8.ln() - steps.ln() + score_poisson(9.0, 9)
+  expect is_about(watching(model, [4, 9], labels: [1, 2]).log_likelihood, exact)
   expect is_about(model.estimate(poisson(), [log([4, 9], [(0, 1), (1, 2)])]).log_likelihood, exact)
-  expect watching(model, [4]).wait([0, 2]) is some(wait) and wait.is_near(steps, 1e-12 * steps)
+  expect watching(model, [4], labels: [1]).wait([0, 2]) is some(wait)
+    and wait.is_near(steps, 1e-12 * steps)
 }
 
 test "a stay needs a mode that the model has, and another to go to" {

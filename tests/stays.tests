@@ -2,6 +2,7 @@
 
 import random
 import regimes { Fit, Options, Sequence, Stopping, Transition }
+import ./helpers { DrawnStep, SmallMode, sequence_of }
 import ./machines { poisson, score_poisson }
 import /core/all_paths
 import /core/samples { log }
@@ -68,17 +69,7 @@ test "a departure that's spread over three modes still ends a stay" {
   expect stays[1..] == [none, none, none]
 }
 
-type SmallMode = Int where 0 <= it <= 2
-data Day { faults: Int where 0 <= it <= 30, label: SmallMode? }
-
-fn log_of(days: [Day]) -> Sequence<Int> {
-  var sequence = log(days.map(day => Int(day.faults)))
-  for at, day in days {
-    if day.label is some(label) { sequence.labels[at] = label }
-  }
-
-  sequence
-}
+type Faults = Int where 0 <= it <= 30
 
 // Finds each mode's expected departures by weighing every path, without the fit's own counts.
 fn weigh_departures(model: regimes.Model<F64>, logs: [Sequence<Int>]) -> List<F64> {
@@ -99,13 +90,18 @@ fn weigh_departures(model: regimes.Model<F64>, logs: [Sequence<Int>]) -> List<F6
 }
 
 test "a mode has its model's typical stay just when half a departure is expected" (
-  runs: [[Day]],
+  runs: [[DrawnStep<Faults>]],
   pairs: [(SmallMode, SmallMode)],
   seed: u32,
   max_iterations: u8,
 ) {
   var rng = random.new(seed)
-  logs = runs.first_items(3).map(run => log_of(run.first_items(5)))
+  drawn = runs.first_items(3).map(run => sequence_of(run.first_items(5)))
+  logs = drawn.map(one => Sequence<Int> {
+    observations: one.observations.map(faults => Int(faults)),
+    labels: one.labels,
+  })
+
   forbidden = pairs.first_items(3).map(((from, to)) => Transition { from, to })
   options = Options { starts: 2, stopping: Stopping { max_iterations } }
 

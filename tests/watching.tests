@@ -1,15 +1,12 @@
 // Watches sequences as a user would, mostly with the README's functions.
 
 import random
-import regimes { Model, Position, Step, Watch }
+import regimes { Position, Step, Watch }
+import ./helpers { are_about, is_about, watching }
 import ./machines { fit_sound_then_worn, poisson, score_poisson, wear_model }
 import /core/samples { labeled_by_level, log, ranges }
 
 fn latest(watch: Watch<Int, F64>) -> Step { watch.latest else panic("there's no step yet") }
-
-fn are_about(found: [F64], expected: [F64]) -> Bool {
-  found.size == expected.size and every at, x in found { x.is_near(expected[at], 1e-4) }
-}
 
 test "a watch gives each step's probabilities without hindsight" {
   var watch = Watch(wear_model(), score_poisson)
@@ -108,12 +105,6 @@ test "an observation of none is scored, and a missed step isn't" {
   expect watch.log_likelihood.is_near(-7.0, 1e-9)
 }
 
-fn watching(model: Model<F64>, faults: [Int], label: Size? = none) -> Watch<Int, F64> {
-  var watch = Watch(model, score_poisson)
-  for each in faults { watch.observe(each, label) }
-  watch
-}
-
 test "a forecast starts from the latest step" {
   watch = watching(wear_model(), [1, 3, 6])
   expect are_about(watch.forecast(1), [0.0008, 0.5378, 0.4614])
@@ -122,13 +113,13 @@ test "a forecast starts from the latest step" {
 
 test "a forecast has the starting chances before any step, and nothing that's forbidden after" {
   expect are_about(watching(wear_model(), []).forecast(1), [2.0 / 3.0, 1.0 / 6.0, 1.0 / 6.0])
-  next = watching(wear_model(), [1], label: 0).forecast(1)
+  next = watching(wear_model(), [1], labels: [0]).forecast(1)
   expect are_about(next, [0.625, 0.375, 0.0]) and next[2] == 0.0
-  expect watching(wear_model(), [4], label: 1).forecast(1_000_000_000)[0] == 0.0
+  expect watching(wear_model(), [4], labels: [1]).forecast(1_000_000_000)[0] == 0.0
 }
 
 test "a far forecast has the chances of the long run" {
-  watch = watching(fit_sound_then_worn().model_for_new_sequences(), [1], label: 0)
+  watch = watching(fit_sound_then_worn().model_for_new_sequences(), [1], labels: [0])
   expect watch.forecast(3)[1].is_near(0.49575, 1e-4)
   far = watch.forecast(1_000_000_000)
   expect far[0].is_near(5.0 / 11.0, 1e-9) and far[1].is_near(6.0 / 11.0, 1e-9)
@@ -139,16 +130,16 @@ test "a risk counts a visit that has ended, and not the latest step" {
   expect watch.risk([2], 5).is_near(0.8704, 1e-4)
   expect watch.risk([1], 5).is_near(0.5385, 1e-4)
 
-  sound = watching(fit_sound_then_worn().model_for_new_sequences(), [1], label: 0)
+  sound = watching(fit_sound_then_worn().model_for_new_sequences(), [1], labels: [0])
   expect sound.risk([1], 3).is_near(0.657, 1e-4)
   expect sound.risk([1], 1_000_000_000) == 1.0
 }
 
 test "a risk that needs a forbidden transition is exactly 0" {
-  watch = watching(wear_model(), [1], label: 0)
+  watch = watching(wear_model(), [1], labels: [0])
   expect watch.risk([2], 1) == 0.0
   expect watch.risk([2], 2).is_near(0.1125, 1e-4)
-  expect watching(wear_model(), [4], label: 1).risk([0], 1_000_000_000) == 0.0
+  expect watching(wear_model(), [4], labels: [1]).risk([0], 1_000_000_000) == 0.0
 }
 
 test "a rare risk keeps its leading digits" {
@@ -157,32 +148,28 @@ test "a rare risk keeps its leading digits" {
 }
 
 test "a set needs a mode, can name one twice, and can't name one that the model lacks" {
-  watch = watching(wear_model(), [1], label: 0)
+  watch = watching(wear_model(), [1], labels: [0])
   expect watch.risk([1, 2, 2], 3) == watch.risk([2, 1], 3)
   expect watch.risk([], 3) fails :empty_set
   expect watch.risk([0, 3, 4], 3) fails :set_without_mode(3)
   expect watch.risk([-1], 3) fails :set_without_mode(-1)
 }
 
-fn waits_about(watch: Watch<Int, F64>, modes: [Int], steps: F64) -> Bool {
-  watch.wait(modes) is some(found) and found.is_near(steps, 1e-4)
-}
-
 test "a wait is for the first coming step in its set" {
-  expect waits_about(watching(wear_model(), [1, 3, 6]), [2], 2.7974)
-  expect waits_about(watching(wear_model(), []), [2], 5.5556)
+  expect is_about(watching(wear_model(), [1, 3, 6]).wait([2]), 2.7974)
+  expect is_about(watching(wear_model(), []).wait([2]), 5.5556)
 
-  new = watching(wear_model(), [1], label: 0)
-  expect waits_about(new, [2], 6.0) and waits_about(new, [1, 2, 2], 2.6667)
+  new = watching(wear_model(), [1], labels: [0])
+  expect is_about(new.wait([2]), 6.0) and is_about(new.wait([1, 2, 2]), 2.6667)
   expect new.wait([0, 1, 2]) == 1.0
   expect new.wait([]) fails :empty_set
   expect new.wait([3]) fails :set_without_mode(3)
 
-  sound = watching(fit_sound_then_worn().model_for_new_sequences(), [1], label: 0)
-  expect waits_about(sound, [1], 3.3333) and waits_about(sound, [0], 2.2)
+  sound = watching(fit_sound_then_worn().model_for_new_sequences(), [1], labels: [0])
+  expect is_about(sound.wait([1]), 3.3333) and is_about(sound.wait([0]), 2.2)
 }
 
 test "there's no wait for a mode that may never come" {
   expect watching(wear_model(), [1, 3, 6]).wait([1]) is none
-  expect watching(wear_model(), [1], label: 0).wait([0]) is none
+  expect watching(wear_model(), [1], labels: [0]).wait([0]) is none
 }
