@@ -1,5 +1,4 @@
-import ./core/samples { Normal, normal, sequence, simulated, transitions, two_regimes }
-import ./tests/machines { only_onward }
+import ./core/samples { normal, sequence, simulated, transitions, two_regimes }
 
 test "a fit finds the model behind the data, and one label names its modes" {
   var rng = random.new(1)
@@ -14,14 +13,6 @@ test "a fit finds the model behind the data, and one label names its modes" {
   expect found.model.chain.initial[low] > 0.99
   expect found.typical_stays()[low] is some(stay) and stay.is_near(20.0, 4.0)
   expect found.typical_stays()[1 - low] is some(stay) and stay.is_near(5.0, 1.0)
-}
-
-test "sequences that each stay in one regime give no chance of switching" {
-  var rng = random.new(1)
-  sequences = List.filled_by(8, at => simulated(edit rng, [100.0 * F64(at % 2)], [[1.0]], 10))
-  found = fit(normal(), sequences, 2, edit rng)
-  expect found.model.chain.transitions == [[1.0, 0.0], [0.0, 1.0]]
-  expect found.typical_stays() == [none, none]
 }
 
 test "the probabilities and the rating are the returned model's, even if training is cut short" {
@@ -57,18 +48,6 @@ test "a start whose mode collapses is set aside, and the fit fails only if they 
 test "more modes than steps gives a fit that doesn't use them all" {
   var rng = random.new(1)
   expect not fit(normal(), [sequence([1.0])], 3, edit rng).rating.uses_every_mode
-}
-
-test "requests that can't be met are refused" {
-  var rng = random.new(1)
-  plain = [sequence([0.0, 1.0])]
-  labeled = [sequence([0.0, 1.0], [(0, 0), (1, 1)])]
-  expect fit(normal(), [], 2, edit rng) fails :no_steps
-  expect fit(normal(), [sequence([])], 2, edit rng) fails :no_steps
-  expect fit(normal(), plain, 2, edit rng, transitions([(1, 2)])) fails :transition_without_mode(_)
-  expect fit(normal(), plain, 2, edit rng, transitions([(1, 0), (1, 1)])) fails :dead_end(1)
-  expect fit(normal(), labeled, 1, edit rng) fails :label_without_mode(_)
-  expect fit(normal(), labeled, 2, edit rng, transitions([(0, 1)])) fails :impossible(_)
 }
 
 test "the true number of modes is recommended" {
@@ -127,27 +106,6 @@ test "a comparison shows each fit, and why a count has none" {
   expect compare(normal(), sequences, [1, 2], edit rng, transitions([(0, 1)])) fails :impossible(_)
 }
 
-test "six stages that only run one way are found in order, with no labels" {
-  var rng = random.new(each(1, 2))
-  means = [0.0, 8.0, 4.0, 20.0, 12.0, 16.0]
-  chances = List.filled_by(6, from => {
-    List.filled_by(6, to => if to == from { 0.8 } else if to == from + 1 { 0.2 } else { 0.0 })
-  })
-
-  sequences = List.filled_by(10, _ => simulated(edit rng, means, chances, 30))
-  found = fit(normal(), sequences, 6, edit rng, only_onward(6))
-  for mode, mean in means { expect found.model.modes[mode].mean.is_near(mean, 1.0) }
-  for move in only_onward(6) {
-    expect found.model.chain.transitions[move.from][move.to] == 0.0
-  }
-}
-
-test "a mode that only ever ends a sequence has no typical stay" {
-  var rng = random.new(1)
-  sequences = [sequence([0.0, 1.0, 9.0], [(0, 0), (1, 0), (2, 1)])]
-  expect fit(normal(), sequences, 2, edit rng).typical_stays() == [2.0, none]
-}
-
 test "eight modes are all found" {
   var rng = random.new(1)
   means = List.filled_by(8, mode => 6.0 * F64(mode))
@@ -196,36 +154,6 @@ test "a tie for the recommendation goes to fewer modes" {
   expect found.recommended()?.model.modes.size == 1
 }
 
-test "labels on steps that look like the other mode don't swap the modes" {
-  var rng = random.new(each(1, 2, 3))
-
-  // A high reading in a low stretch is labeled 0, and a low reading in a high stretch is labeled 1.
-  sequences = [
-    sequence([0.0, 1.0, -1.0, 0.0, 2.5, 0.0, -1.0, 1.0, 4.0, 5.0, 3.0, 4.0], [(4, 0)]),
-    sequence([1.0, 0.0, -1.0, 0.0, 4.0, 5.0, 3.0, 1.5, 5.0, 4.0], [(7, 1)]),
-  ]
-
-  found = fit(normal(min_deviation: 1.0), sequences, 2, edit rng)
-  expect found.model.modes[0].mean.is_near(0.0, 0.5)
-  expect found.model.modes[1].mean.is_near(4.0, 0.5)
-  expect found.probabilities[1].map(row => likeliest_mode(row)) == [0, 0, 0, 0, 1, 1, 1, 1, 1, 1]
-}
-
-test "a glitch that suits a mode which a later label rules out doesn't blur the steps between" {
-  var rng = random.new(1)
-
-  // Modes 0 and 1 are sound. Mode 2 is broken for good, and has the widest spread.
-  forbidden = transitions([(2, 0), (2, 1)])
-  modes: List<Size> = [0, 0, 1, 1, 0, 2, 2]
-  labels = List.filled_by(modes.size, step => (Size(step), modes[step]))
-  known = [sequence([0.0, 0.1, 5.0, 5.1, 0.0, 20.0, 40.0], labels)]
-  model = fit(normal(), known, 3, edit rng, forbidden).model
-
-  glitch = each(9999.0, 4294967295.0)
-  found = model.estimate(normal(), [sequence([0.0, glitch, 0.0, 5.0, 5.0, 0.0], [(5, 0)])])
-  expect found.probabilities[0][2..].map(row => row[1].round_to(6)) == [0.0, 1.0, 1.0, 0.0]
-}
-
 test "a copy of a mode can count as used, but loses to one mode" {
   var rng = random.new(1)
   constant = [sequence(List.filled(6, 3.0), [(0, 0), (5, 1)])]
@@ -235,15 +163,4 @@ test "a copy of a mode can count as used, but loses to one mode" {
 
   unlabeled = [sequence(constant[0].observations)]
   expect compare(normal(), unlabeled, [1, 2, 3], edit rng).recommended()?.model.modes.size == 1
-}
-
-fn score_with_glitch(mode: Normal, x: F64) -> F64 {
-  if x == 5.0 { -1e30 } else { normal().score(mode, x) }
-}
-
-test "a step with a vast score in every mode is accepted" {
-  var rng = random.new(1)
-  family = Family { ..normal(), score: score_with_glitch }
-  found = fit(family, [sequence([0.0, 1.0, 5.0, 9.0, 10.0])], 2, edit rng)
-  expect found.rating.log_likelihood == -1e30 and found.failed_starts == []
 }

@@ -3,7 +3,7 @@
 import random
 import regimes { Options }
 import ./machines { poisson }
-import /core/samples { log }
+import /core/samples { log, normal, sequence }
 
 test "a single start often gets past odd labels, even when nothing is forbidden" {
   // A high count in a quiet stretch is labeled 0, and a low count in a busy stretch is labeled 1.
@@ -25,4 +25,20 @@ test "a single start often gets past odd labels, even when nothing is forbidden"
 
   // Only a guess that's renumbered gets there.
   expect right >= 30
+}
+
+test "labels on steps that look like the other mode don't swap the modes" {
+  var rng = random.new(each(1, 2, 3))
+
+  // A high reading in a low stretch is labeled 0, and a low reading in a high stretch is labeled 1.
+  sequences = [
+    sequence([0.0, 1.0, -1.0, 0.0, 2.5, 0.0, -1.0, 1.0, 4.0, 5.0, 3.0, 4.0], [(4, 0)]),
+    sequence([1.0, 0.0, -1.0, 0.0, 4.0, 5.0, 3.0, 1.5, 5.0, 4.0], [(7, 1)]),
+  ]
+
+  found = regimes.fit(normal(min_deviation: 1.0), sequences, 2, edit rng)
+  expect found.model.modes[0].mean.is_near(0.0, 0.5)
+  expect found.model.modes[1].mean.is_near(4.0, 0.5)
+  expect found.probabilities[1].map(row => regimes.likeliest_mode(row))
+    == [0, 0, 0, 0, 1, 1, 1, 1, 1, 1]
 }

@@ -3,7 +3,7 @@
 import random
 import regimes { Family, Options, Sequence }
 import ./machines { poisson }
-import /core/samples { log }
+import /core/samples { Normal, log, normal, sequence, transitions }
 
 // These two treat a missing count as the README advises.
 fn score_if_read(rate: F64, faults: Int?) -> F64 { poisson().score(rate, faults else return 0.0) }
@@ -38,4 +38,30 @@ test "a glitch leaves one mode as the recommendation, until it's treated as miss
   for at, rate in [1.0, 8.0, 20.0] { expect rates[at].is_near(rate, 0.01) }
   expect fit.rating.log_likelihood.is_near(-1131.71, 0.01)
   expect fit.model.modes.find(rates[0]) is some(quiet) and fit.probabilities[0][325][quiet] > 0.9999
+}
+
+test "a glitch that suits a mode which a later label rules out doesn't blur the steps between" {
+  var rng = random.new(1)
+
+  // Modes 0 and 1 are sound. Mode 2 is broken for good, and has the widest spread.
+  forbidden = transitions([(2, 0), (2, 1)])
+  modes: List<Size> = [0, 0, 1, 1, 0, 2, 2]
+  labels = List.filled_by(modes.size, step => (Size(step), modes[step]))
+  known = [sequence([0.0, 0.1, 5.0, 5.1, 0.0, 20.0, 40.0], labels)]
+  model = regimes.fit(normal(), known, 3, edit rng, forbidden).model
+
+  glitch = each(9999.0, 4294967295.0)
+  found = model.estimate(normal(), [sequence([0.0, glitch, 0.0, 5.0, 5.0, 0.0], [(5, 0)])])
+  expect found.probabilities[0][2..].map(row => row[1].round_to(6)) == [0.0, 1.0, 1.0, 0.0]
+}
+
+fn score_with_glitch(mode: Normal, x: F64) -> F64 {
+  if x == 5.0 { -1e30 } else { normal().score(mode, x) }
+}
+
+test "a step with a vast score in every mode is accepted" {
+  var rng = random.new(1)
+  family = Family { ..normal(), score: score_with_glitch }
+  found = regimes.fit(family, [sequence([0.0, 1.0, 5.0, 9.0, 10.0])], 2, edit rng)
+  expect found.rating.log_likelihood == -1e30 and found.failed_starts == []
 }

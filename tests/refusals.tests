@@ -102,3 +102,17 @@ test "each problem says what's wrong" {
     staying in mode 3 is forbidden, so its stay can only be 1
     """
 }
+
+test "requests that can't be met are refused" {
+  var rng = random.new(1)
+  plain = [sequence([0.0, 1.0])]
+  labeled = [sequence([0.0, 1.0], [(0, 0), (1, 1)])]
+  expect regimes.fit(normal(), [], 2, edit rng) fails :no_steps
+  expect regimes.fit(normal(), [sequence([])], 2, edit rng) fails :no_steps
+  expect regimes.fit(normal(), plain, 2, edit rng, transitions([
+    (1, 2),
+  ])) fails :transition_without_mode(_)
+  expect regimes.fit(normal(), plain, 2, edit rng, transitions([(1, 0), (1, 1)])) fails :dead_end(1)
+  expect regimes.fit(normal(), labeled, 1, edit rng) fails :label_without_mode(_)
+  expect regimes.fit(normal(), labeled, 2, edit rng, transitions([(0, 1)])) fails :impossible(_)
+}

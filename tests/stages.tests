@@ -4,7 +4,7 @@ import random
 import regimes
 import ./machines { only_onward, poisson }
 import ./truth { expect_truth_is_found }
-import /core/samples { log }
+import /core/samples { log, normal, simulated }
 
 test "stages that only run one way are found in order, whatever their lengths" {
   set_time_limit(120s)
@@ -41,4 +41,19 @@ test "drawn stages are found as well as their true labels would find them, even 
     root = 4.0 * levels[stage] + if source.chance(0.01) { 3.0 } else { 0.5 * source.normal() }
     (root * root).to_int() else panic("it's finite")
   }, edit rng, only_onward(count))
+}
+
+test "six stages that only run one way are found in order, with no labels" {
+  var rng = random.new(each(1, 2))
+  means = [0.0, 8.0, 4.0, 20.0, 12.0, 16.0]
+  chances = List.filled_by(6, from => {
+    List.filled_by(6, to => if to == from { 0.8 } else if to == from + 1 { 0.2 } else { 0.0 })
+  })
+
+  sequences = List.filled_by(10, _ => simulated(edit rng, means, chances, 30))
+  found = regimes.fit(normal(), sequences, 6, edit rng, only_onward(6))
+  for mode, mean in means { expect found.model.modes[mode].mean.is_near(mean, 1.0) }
+  for move in only_onward(6) {
+    expect found.model.chain.transitions[move.from][move.to] == 0.0
+  }
 }

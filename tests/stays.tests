@@ -1,11 +1,11 @@
-// Checks which modes a fit gives a typical stay, on fault counts with the README's two functions.
+// Checks which modes a fit gives a typical stay, mostly with the README's functions.
 
 import random
 import regimes { Fit, Options, Sequence, Stopping, Transition }
 import ./helpers { DrawnStep, SmallMode, sequence_of }
 import ./machines { poisson, score_poisson }
 import /core/all_paths
-import /core/samples { log }
+import /core/samples { log, normal, sequence }
 
 // Returns the stay of the mode with the lower rate, and then the other's.
 fn low_and_high_stays(fit: Fit<F64>) -> (F64?, F64?) {
@@ -161,4 +161,10 @@ test "a stay that ends, but is too long for a float, is infinite" {
   expect fit.counts.transitions[0][1].is_near(1.0, 1e-9)
   expect fit.model.chain.typical_stay(0) is none
   expect fit.typical_stays() == [F64.infinity(), none]
+}
+
+test "a mode that only ever ends a sequence has no typical stay" {
+  var rng = random.new(1)
+  sequences = [sequence([0.0, 1.0, 9.0], [(0, 0), (1, 0), (2, 1)])]
+  expect regimes.fit(normal(), sequences, 2, edit rng).typical_stays() == [2.0, none]
 }
