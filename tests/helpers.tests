@@ -1,7 +1,9 @@
 // Helpers for the tests in this folder.
 
-import regimes { Model, Sequence, Watch }
+import random
+import regimes { Criterion, Model, Options, Sequence, Stopping, Watch }
 import ./machines { score_poisson }
+import /core/samples { two_regimes }
 
 // The tests give their expected numbers to four places.
 pub fn is_about(found: F64?, expected: F64) -> Bool {
@@ -32,4 +34,17 @@ pub fn sequence_of<Observation: Owned + Copy>(
   }
 
   sequence
+}
+
+pub fn short_sequences(edit rng: random.Rng) -> List<Sequence<F64>> {
+  two_regimes(edit rng, [9, 0, 6], [[0.7, 0.3], [0.3, 0.7]])
+}
+
+pub fn random_options(edit rng: random.Rng) -> Options {
+  Options {
+    starts: 1 + rng.below(6),
+    stopping: Stopping { tolerance: 10.0.pow(-4.0 * rng.float()), max_iterations: rng.below(12) },
+    criterion: Criterion.all[rng.below(2)],
+    min_steps: 1 + rng.below(6),
+  }
 }
