@@ -137,6 +137,21 @@ pub fn numbered(chain: Chain) -> Model<Int> {
 
 pub fn listed_score(mode: Int, scores: List<F64>) -> F64 { scores[mode] }
 
+fn never_refit(_observations: [List<F64>], _weights: [F64]) -> Int? { none }
+
+pub const listed = Family { score: listed_score, refit: never_refit, parameter_count: 0 }
+
+pub fn numbered_from(initial: List<F64>, transitions: List<List<F64>>) -> Model<Int> {
+  topology = Topology { mode_count: initial.size }
+  numbered(Chain.from_counts(topology, Counts { initial, transitions }))
+}
+
+// Every mode keeps to itself.
+pub fn isolated(mode_count: Size) -> Model<Int> {
+  rows = List.filled_by(mode_count, from => List.filled_by(mode_count, to => F64(Int(from == to))))
+  numbered_from(List.filled(mode_count, 1.0), rows)
+}
+
 // Each chance is none, ordinary or as rare as `rarest`.
 pub fn uneven_chain(edit rng: random.Rng, mode_count: Size, rarest: F64) -> Chain {
   rows = List.filled_by(mode_count + 1, _ => List.filled_by(mode_count, _ => match rng.below(4) {

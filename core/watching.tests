@@ -1,12 +1,9 @@
 import random
 import ./all_paths { are_near }
-import ./chain { Chain, Counts, Topology }
-import ./model { Family, Sequence }
-import ./samples { listed_score, numbered, random_chain, random_score }
-
-fn never_refit(_observations: [List<F64>], _weights: [F64]) -> Int? { none }
-
-const listed = Family { score: listed_score, refit: never_refit, parameter_count: 0 }
+import ./model { Sequence }
+import ./samples {
+  isolated, listed, listed_score, numbered, numbered_from, random_chain, random_score,
+}
 
 // Says whether a step would take the log-likelihood to exactly the lowest float. Whether an
 // estimate overflows there depends on its rounding.
@@ -92,81 +89,12 @@ test "after a wild reading, a watch is exact to about 16 digits of its scores" {
   }
 }
 
-fn model_of(initial: List<F64>, transitions: List<List<F64>>) -> Model<Int> {
-  topology = Topology { mode_count: initial.size }
-  numbered(Chain.from_counts(topology, Counts { initial, transitions }))
-}
-
-// Every mode keeps to itself.
-fn isolated(mode_count: Size) -> Model<Int> {
-  rows = List.filled_by(mode_count, from => List.filled_by(mode_count, to => F64(Int(from == to))))
-  model_of(List.filled(mode_count, 1.0), rows)
-}
-
 test "a late label revives a mode that had become too unlikely for a float" {
   var watch = Watch(isolated(2), listed_score)
   for _ in 0..5000 { watch.observe([-50.0, 0.0]) }
   expect watch.latest?.probabilities == [0.0, 1.0]
   watch.miss(label: 0)
   expect watch.log_likelihood.is_near(0.5.ln() - 250_000.0, 1e-6)
-}
-
-test "two modes that fall far behind a third keep the difference between them" {
-  var watch = Watch(isolated(3), listed_score)
-  (high, low) = (-500.3, -500.3001)
-  for _ in 0..10_000 { watch.observe([0.0, high, low]) }
-  watch.observe([-F64.infinity(), 0.0, 0.0])
-  exact = 1.0 / (1.0 + (10_000.0 * (low - high)).exp())
-  expect watch.latest is some(step) and step.probabilities[1].is_near(exact, 1e-12)
-}
-
-// Adds a last mode, which can be neither entered nor left.
-fn with_rival(chain: Chain) -> Model<Int> {
-  size = chain.initial.size
-  transitions = chain.transitions.map(row => row + [0.0]) + [List.filled(size, 0.0) + [1.0]]
-  model_of(chain.initial + [1.0], transitions)
-}
-
-test "a mode that loses in the end changes nothing, however far or long it led" (seed: u32) {
-  var rng = random.new(seed)
-  chain = random_chain(edit rng)
-  spread = 10.0.pow(-3.0 * rng.float())
-  scores = List.filled_by(300, _ => chain.initial.map(_ => spread * rng.normal()))
-  alone = numbered(chain).estimate(listed, [Sequence { observations: scores }])
-
-  // The rival gains on the others for a while, and loses it all and more at the last step.
-  gain = 10.0.pow(13.0 * rng.float())
-  gaining_steps = 1 + rng.below(299)
-  observations = List.filled_by(300, step => {
-    scores[step] + [if step == 299 { -1e20 } else if step < gaining_steps { gain } else { 0.0 }]
-  })
-
-  model = with_rival(chain)
-  found = model.estimate(listed, [Sequence { observations }])
-  expected = alone.probabilities[0].map(row => row + [0.0])
-  expect are_near(found.probabilities[0], expected)
-  expect are_near(
-    found.counts.transitions[..chain.initial.size],
-    alone.counts.transitions.map(row => row + [0.0]),
-  )
-
-  var watch = Watch(model, listed_score)
-  for observation in observations { watch.observe(observation) }
-  expect watch.latest is some(step) and are_near([step.probabilities], [expected[299]])
-}
-
-test "the faintest evidence adds up, at any distance behind" {
-  model = isolated(3)
-  lead = each(0.0, 30.0, 400.0, 1e4, 1e9)
-  var observations = List.filled(10_001, [0.0, 1e-14, 0.0].list())
-  observations[0] = [0.0, 0.0, lead]
-  observations.push([0.0, 0.0, -1e20])
-
-  var watch = Watch(model, listed_score)
-  for observation in observations { watch.observe(observation) }
-  latest = watch.latest else panic("there's a step")
-  rows = model.estimate(listed, [Sequence { observations }]).probabilities[0]
-  for row in rows + [latest.probabilities] { expect row[1].is_near(0.5 + 2.5e-11, 2e-12) }
 }
 
 test "modes that are level to 16 digits after a wild reading are still told apart" {
@@ -259,7 +187,7 @@ test "whatever an estimate accepts, a watch does, even with scores near the high
 }
 
 test "a switch with a chance of 1e-20 has its wait and its risk" {
-  var watch = Watch(model_of([1.0, 0.0], [[1.0, 1e-20], [0.0, 1.0]]), listed_score)
+  var watch = Watch(numbered_from([1.0, 0.0], [[1.0, 1e-20], [0.0, 1.0]]), listed_score)
   watch.miss()
   expect watch.wait([1]) is some(steps) and steps.is_near(1e20, 1e8)
   expect watch.risk([1], 1_000_000_000).is_near(1e-11, 1e-21)
@@ -277,7 +205,7 @@ test "a mode that's too unlikely for a float, or its logarithm, can still rule o
 test "a mode that's too unlikely for a float counts toward a wait that's too long for one" {
   // From mode 1, it takes about 1e600 steps to reach mode 0.
   rows: List<List<F64>> = [[1.0, 0.0, 0.0], [0.0, 1.0, 1e-300], [1e-300, 1.0, 0.0]]
-  var watch = Watch(model_of([1.0, 1.0, 0.0], rows), listed_score)
+  var watch = Watch(numbered_from([1.0, 1.0, 0.0], rows), listed_score)
   expect watch.wait([0]) == F64.infinity()
   watch.observe([0.0, -400.0 * 10.0.ln(), 0.0])
   expect watch.wait([0]) is some(steps) and steps.is_near(1e200, 1e190)
