@@ -64,7 +64,7 @@ pub spec fn log_ways_into(chain: Chain, log_beliefs: [Precise], to: Int) -> [Pre
   require log_beliefs.size == chain.transitions.size, 0 <= to < log_beliefs.size
 
   range_list(0, log_beliefs.size)
-    .map(from => log_beliefs[from].plus(chain.transitions[from][to].ln()))
+    .map(from => log_beliefs[from].plus(Precise { rounded: chain.transitions[from][to].ln() }))
 }
 
 pub spec fn less_peak(logarithms: [Precise]) -> [Precise] {

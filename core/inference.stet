@@ -121,7 +121,7 @@ fn forward(chain: Chain, edit rows: [List<F64>], labels: Labels, sequence: Size)
         arrivals.log_total(chain, mode)
       }
 
-      row[mode] = log_chance.add(exact_sum(score, -best_score))
+      row[mode] = log_chance.plus(exact_sum(score, -best_score))
     }
 
     peak = subtract_peak(edit row) else fail Problem.impossible(at)
@@ -319,7 +319,7 @@ fn Arrivals.weigh_by_logarithms(edit self, chain: Chain, to: Mode) -> Scaled {
   }
 
   for from, log_belief in @log_beliefs {
-    @log_weights[from] = log_belief.plus(chain.transitions[from][to].ln())
+    @log_weights[from] = log_belief.plus(Precise { rounded: chain.transitions[from][to].ln() })
   }
 
   prove if @is_ready_for(chain) {
@@ -335,7 +335,7 @@ fn Arrivals.weigh_by_logarithms(edit self, chain: Chain, to: Mode) -> Scaled {
 fn Arrivals.log_total(edit self, chain: Chain, to: Mode) -> Precise {
   total = @weigh(chain, to)
   log_sum = Precise.ln(total.sum)
-  if total.log_scale is some(log_scale) { log_sum.add(log_scale) } else { log_sum }
+  if total.log_scale is some(log_scale) { log_sum.plus(log_scale) } else { log_sum }
 }
 
 // Works out a step's probabilities from the next step's, and counts the transitions between them.

@@ -25,18 +25,13 @@ pub fn Precise.exp(self) -> F64 {
   chance + chance * @rest
 }
 
-pub fn Precise.plus(self, x: F64) -> Precise {
-  sum = exact_sum(@rounded, x)
-  exact_sum(sum.rounded, sum.rest + @rest)
-}
-
-pub fn Precise.add(self, other: Precise) -> Precise {
+pub fn Precise.plus(self, other: Precise) -> Precise {
   sum = exact_sum(@rounded, other.rounded)
   exact_sum(sum.rounded, sum.rest + (@rest + other.rest))
 }
 
 pub fn Precise.minus(self, other: Precise) -> Precise {
-  @add(Precise { rounded: -other.rounded, rest: -other.rest })
+  @plus(Precise { rounded: -other.rounded, rest: -other.rest })
 }
 
 pub fn exact_sum(a: F64, b: F64) -> Precise {
@@ -62,5 +57,5 @@ pub fn log_arrival(chain: Chain, row: [Precise], to: Mode) -> Precise {
     }
   }
 
-  base.plus(log_total)
+  base.plus(Precise { rounded: log_total })
 }

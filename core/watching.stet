@@ -212,11 +212,13 @@ data Weighed { row: List<Precise>, own_part: F64 }
 fn weigh(scores: [F64], log_chances: [Precise]) -> Weighed {
   // Every mode's score can be vast, so only the gaps between them are added to the chances.
   best_score = scores.max() else panic("there's always a mode")
-  var row =
-    List.filled_by(scores.size, mode => log_chances[mode].add(exact_sum(scores[mode], -best_score)))
+  var row = List.filled_by(
+    scores.size,
+    mode => log_chances[mode].plus(exact_sum(scores[mode], -best_score)),
+  )
   peak = row.max() else panic("there's always a mode")
   for edit each in row { each = each.minus(peak) }
   log_total = row.sum(each => each.rounded.exp()).ln()
-  for edit each in row { each = each.plus(-log_total) }
+  for edit each in row { each = each.plus(Precise { rounded: -log_total }) }
   Weighed { row, own_part: best_score + peak.rounded + log_total }
 }
