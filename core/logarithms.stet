@@ -1,7 +1,5 @@
 // Arithmetic on the logarithms of chances.
 
-import ./chain { Chain, Mode }
-
 // Returns the logarithm of the sum of two numbers, given theirs.
 pub fn log_add(a: F64, b: F64) -> F64 {
   high = max(a, b)
@@ -38,24 +36,4 @@ pub fn exact_sum(a: F64, b: F64) -> Precise {
   rounded = a + b
   if not rounded.is_finite() { return Precise { rounded } }
   Precise { rounded, rest: if a.abs() >= b.abs() { b - (rounded - a) } else { a - (rounded - b) } }
-}
-
-// Given the logarithms of one step's probabilities, returns that of a mode's chance at the next.
-pub fn log_arrival(chain: Chain, row: [Precise], to: Mode) -> Precise {
-  // The sum is taken relative to the likeliest mode that leads here, however far behind that is.
-  var base = Precise { rounded: -F64.infinity() }
-  for from, each in row {
-    if chain.transitions[from][to] > 0.0 and each > base { base = each }
-  }
-
-  if base.rounded == -F64.infinity() { return base }
-  var log_total = -F64.infinity()
-  for from, each in row {
-    chance = chain.transitions[from][to]
-    if chance > 0.0 {
-      log_total = log_add(log_total, each.minus(base).rounded + chance.ln())
-    }
-  }
-
-  base.plus(Precise { rounded: log_total })
 }

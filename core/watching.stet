@@ -2,11 +2,12 @@
 
 import ./chain { Chain, Mode, Transition }
 import ./inference { is_certain }
-import ./logarithms { Precise, exact_sum, log_arrival }
+import ./logarithms { Precise }
 import ./looking_ahead { Horizon, are_chances, has_path, is_set, members }
 import ./model { Model, check_scores }
 import ./problem { Position, Problem }
-import ./trail { Trail, best_into }
+import ./trail { Trail, best_into, extend_all, map_reachable }
+import ./updating { Update, log_arrival }
 import ./waiting
 
 // What a watch makes of one step, with no hindsight.
@@ -131,9 +132,7 @@ pub fn Watch.wait(self, modes: [Int]) -> F64? fails Problem {
   is_target = members(modes, @model.modes.size)
 
   // A mode whose logarithm has overflowed is still possible, and may be one that's never left.
-  log_next = List.filled_by(@trails.size, mode => if @trails[mode] is none {
-    -F64.infinity()
-  } else {
+  log_next = map_reachable(@trails, otherwise: -F64.infinity(), mode => {
     max(@log_chances[mode].rounded, F64.min_value())
   })
 
@@ -141,84 +140,53 @@ pub fn Watch.wait(self, modes: [Int]) -> F64? fails Problem {
 }
 
 fn Watch.next_chances(self) -> List<F64> {
-  List.filled_by(@trails.size, mode => if @trails[mode] is none {
-    0.0
-  } else {
-    @log_chances[mode].rounded.exp()
-  })
+  map_reachable(@trails, otherwise: 0.0, mode => @log_chances[mode].rounded.exp())
 }
 
+// Only `record` changes the watch, and it comes after all that can fail.
 fn Watch.advance(edit self, scores: [F64], label: Mode?) fails Problem {
   proved require scores.size == @model.modes.size
 
   claim if succeeds { @follows(old self, label) } else { identical(self, old self) }
 
+  trails = @trails_through(scores, label)
+  is_blank = label is none and scores.all(score => score == 0.0)
+  update = updating.from_scores(@log_chances, scores, trails, is_blank, @log_likelihood)
+    else updating.from_trails(trails, @log_likelihood)
+    else fail @overflow(trails)
+
+  @record(update, trails, label)
+}
+
+// Returns the trails through the next step, or refuses a step that's invalid or that ends them all.
+fn Watch.trails_through(self, scores: [F64], label: Mode?) -> List<Trail?> fails Problem {
   at = Position { sequence: 0, step: @steps }
   if label is some(mode) and mode >= @model.modes.size { fail :label_without_mode(at) }
   check_scores(scores, at)
 
-  trails = List.filled_by(scores.size, mode => {
-    if (label else mode) == mode { (try @trails[mode]).extended(scores[mode]) } else { none }
-  })
+  trails = extend_all(@trails, scores, label)
+  if trails.all(trail => trail is none) { fail :impossible(at) }
+  trails
+}
 
-  best = trails.filter_map(trail => trail).max() else fail :impossible(at)
+// Like an estimate, this names the step by which all of the paths that are left had overflowed.
+fn Watch.overflow(self, trails: [Trail?]) -> Problem {
+  best = trails.filter_map(trail => trail).max() else panic("a step with no trail is refused")
+  :overflow(Position { sequence: 0, step: min(best.steps, @steps) })
+}
 
-  // A mode that's ruled out mustn't set the peak, or an outlier that suits it would blur the rest.
-  allowed = List.filled_by(scores.size, mode => if trails[mode] is none {
-    -F64.infinity()
-  } else {
-    scores[mode]
-  })
+// Stores a step that's been accepted, and what it leads to at the next.
+fn Watch.record(edit self, update: Update, trails: [Trail?], label: Mode?) {
+  proved require trails.size == @model.modes.size and update.log_likelihood.is_finite()
 
-  var found = weigh(allowed, @log_chances)
-
-  // A step that says nothing counts for exactly 0, though the chances' sum is rounded.
-  if label is none and scores.all(score => score == 0.0) { found.own_part = 0.0 }
-  var log_likelihood = @log_likelihood + found.own_part
-  if not log_likelihood.is_finite() {
-    // Perhaps only a gap between two modes overflowed. Beside such scores, chances are nothing.
-    totals = trails.map(trail => trail?.score else -F64.infinity())
-    found = weigh(totals, List.filled(totals.size, Precise { rounded: 0.0 }))
-    log_likelihood = found.own_part
-    found.own_part -= @log_likelihood
-  }
-
-  // An estimate names the step by which all of the paths that are left had overflowed.
-  if not log_likelihood.is_finite() {
-    fail :overflow(Position { ..at, step: min(best.steps, @steps) })
-  }
-
-  probabilities = List.filled_by(trails.size, mode => {
-    if trails[mode] is none {
-      0.0
-    } else if label == mode {
-      1.0
-    } else {
-      found.row[mode].rounded.exp()
-    }
+  row = update.log_probabilities
+  probabilities = map_reachable(trails, otherwise: 0.0, mode => {
+    if label == mode { 1.0 } else { row[mode].rounded.exp() }
   })
 
   @steps += 1
-  @log_likelihood = log_likelihood
-  @latest = Step { probabilities, log_likelihood: found.own_part }
-  @log_chances = List.filled_by(trails.size, to => log_arrival(@model.chain, found.row, to))
+  @log_likelihood = update.log_likelihood
+  @latest = Step { probabilities, log_likelihood: update.own_part }
+  @log_chances = List.filled_by(trails.size, to => log_arrival(@model.chain, row, to))
   @trails = List.filled_by(trails.size, to => best_into(@model.chain, trails, to))
-}
-
-// The logarithms of a step's probabilities, and its part of the log-likelihood. They mean nothing
-// if that isn't finite.
-data Weighed { row: List<Precise>, own_part: F64 }
-
-fn weigh(scores: [F64], log_chances: [Precise]) -> Weighed {
-  // Every mode's score can be vast, so only the gaps between them are added to the chances.
-  best_score = scores.max() else panic("there's always a mode")
-  var row = List.filled_by(
-    scores.size,
-    mode => log_chances[mode].plus(exact_sum(scores[mode], -best_score)),
-  )
-  peak = row.max() else panic("there's always a mode")
-  for edit each in row { each = each.minus(peak) }
-  log_total = row.sum(each => each.rounded.exp()).ln()
-  for edit each in row { each = each.plus(Precise { rounded: -log_total }) }
-  Weighed { row, own_part: best_score + peak.rounded + log_total }
 }
