@@ -2,6 +2,18 @@
 //
 // A cut takes whole stretches of time, and is judged by the likelihood of the path that it leaves.
 // So it can find stays of any length, even where a single step says next to nothing.
+//
+// `divide` starts with all the steps in one part, and changes the division in these ways.
+// - `with_best_cut` adds a part. It's repeated until there's one for each mode.
+// - `with_largest_halved` adds one instead, when no further cut is worth making.
+// - `with_parts_traded` comes last. It adds a part by `with_best_cut`, and gives one up by
+//   `with_one_part_fewer`, for as long as that's a gain.
+//
+// Every cut is made by `cut_from_seed`, from some steps that its mode is fitted to. `with_best_cut`
+// looks for a good seed in three stages.
+// 1. `best_trial_cut` tries the random runs of steps that `trial_runs` picks.
+// 2. `refined_cut` uses all the steps that the cut took.
+// 3. `widened_cut` adds steps that the cut's mode rules out, one at a time.
 
 import random
 import ./inference { is_possible }
@@ -11,14 +23,31 @@ import ./training { Dataset }
 // A cut is tried from about this many runs of steps, and from at least a few in every part.
 const runs_tried = 12
 const least_runs_per_part = 3
-const most_refinements = 4
 
 // From a shorter run, a mode with a spread would shrink onto one reading, and collect its repeats.
 const shortest_run = 4.0
 
+// A mode with limits can only grow from its run, which mustn't reach into another mode's stay.
+const shortest_run_with_limits = 1.0
+
+// A trial cut's cost for a switch is the logarithm of its run's length, times a caution that's
+// drawn from this to 1 more. A low cost lets a rough guess take some steps, and a high one keeps it
+// from taking too many.
+const least_caution = 0.25
+
+const most_refinements = 4
+
+// A cut with shorter stays than this took scattered steps just for being alike, so refitting a mode
+// with a spread would shrink it onto them.
+const shortest_refined_stay = 2.0
+
 // Widening a cut ends after this many tries, or sooner if this many in a row fail.
 const most_widenings = 100
 const most_failed_widenings = 12
+
+// How often widening tries a step, by how many of its two neighbors are in the new part. One with
+// the part on both sides is far likelier to belong to it than one at a stay's end.
+const weight_by_neighbors = [0.0, 1.0, 8.0]
 
 // A smaller rise in the log-likelihood is just rounding, or luck.
 const least_gain = 1.0
@@ -33,12 +62,13 @@ pub fn divide<Observation: Owned, Parameters: Owned>(
   edit rng: random.Rng,
 ) -> List<Part>? {
   whole = Division.fitted(dataset, [all_steps(dataset.observations.size)])
-  var division = try whole.split(dataset, edit rng)
+  var division = try whole.with_best_cut(dataset, edit rng)
 
   // A cut that takes all of another part adds none, so there are spare turns.
   for _ in 0..2 * count {
-    if division.parts.size == count { return division.improved(dataset, edit rng).parts }
-    division = division.split(dataset, edit rng) else try division.halved(dataset)
+    if division.parts.size == count { return division.with_parts_traded(dataset, edit rng).parts }
+    division =
+      division.with_best_cut(dataset, edit rng) else try division.with_largest_halved(dataset)
   }
 
   none
@@ -57,6 +87,7 @@ type Division {
 type Cut {
   part: Part,
   division: Division,
+  // What it was charged for each switch into or out of the new part.
   switch_cost: F64,
   // Each step's score in the new part's mode.
   scores: List<F64>,
@@ -84,40 +115,53 @@ fn Division.fitted<Observation: Owned, Parameters: Owned>(
   Division(parts, scores, dataset.begins_sequence)
 }
 
+// This decides whether to change a division at all, so it asks for more than luck would give.
+fn Division.is_clearly_likelier(self, than: Division) -> Bool {
+  @log_likelihood > than.log_likelihood + least_gain
+}
+
 // Returns the division with the best cut that it finds, or none if that's no likelier than this.
-fn Division.split<Observation: Owned, Parameters: Owned>(
+fn Division.with_best_cut<Observation: Owned, Parameters: Owned>(
   self,
   dataset: Dataset<Observation, Parameters>,
   edit rng: random.Rng,
 ) -> Division? {
-  var best = try @first_cut(dataset, edit rng)
-  for _ in 0..most_refinements {
-    // Scattered steps were picked just for being alike, so refitting would shrink onto them too.
-    if mean_stay(best.part) < 2.0 and best.scores.all(is_possible) { break }
-    next = @cut(dataset, best.part, best.rival_scores, mean_stay(best.part).ln()) else break
-    if not next.beats(best) { break }
-    best = next
-  }
-
-  best = @widened(dataset, best, edit rng)
-  if best.division.beats(self) { best.division } else { none }
+  trial = try @best_trial_cut(dataset, edit rng)
+  best = @widened_cut(dataset, @refined_cut(dataset, trial), edit rng)
+  if best.division.is_clearly_likelier(than: self) { best.division } else { none }
 }
 
-fn Division.beats(self, other: Division) -> Bool {
-  @log_likelihood > other.log_likelihood + least_gain
+// Splits the largest part at its longest break, or else in the middle. That's for a mode that the
+// scores don't call for, though what's forbidden may.
+fn Division.with_largest_halved<Observation: Owned, Parameters: Owned>(
+  self,
+  dataset: Dataset<Observation, Parameters>,
+) -> Division? {
+  var parts = copy @parts
+  edit part = parts.max_by(each => each.size) else panic("there's always a part")
+  breaks =
+    List.filled_by(part.size - 1, at => (part[at + 1] - part[at], min(at, part.size - 2 - at)))
+  later = part.split_off(try breaks.find_max_by(each => each) + 1)
+  Division.fitted(dataset, parts + [later])
 }
 
 // Trades parts for better ones. A part may hold only what the others' limits just left out.
-fn Division.improved<Observation: Owned, Parameters: Owned>(
+fn Division.with_parts_traded<Observation: Owned, Parameters: Owned>(
   take self,
   dataset: Dataset<Observation, Parameters>,
   edit rng: random.Rng,
 ) -> Division {
   var division = take self
   for _ in 0..division.parts.size {
-    var next = division.split(dataset, edit rng) else break
-    if next.parts.size > division.parts.size { next = next.less_one(dataset, edit rng) else break }
-    if next.parts.size != division.parts.size or not next.beats(division) { break }
+    var next = division.with_best_cut(dataset, edit rng) else break
+    if next.parts.size > division.parts.size {
+      next = next.with_one_part_fewer(dataset, edit rng) else break
+    }
+
+    if next.parts.size != division.parts.size or not next.is_clearly_likelier(than: division) {
+      break
+    }
+
     division = next
   }
 
@@ -125,7 +169,7 @@ fn Division.improved<Observation: Owned, Parameters: Owned>(
 }
 
 // Shares out the steps of the smallest part, or of the one that's fitted worst if that's likelier.
-fn Division.less_one<Observation: Owned, Parameters: Owned>(
+fn Division.with_one_part_fewer<Observation: Owned, Parameters: Owned>(
   self,
   dataset: Dataset<Observation, Parameters>,
   edit rng: random.Rng,
@@ -142,21 +186,36 @@ fn Division.less_one<Observation: Owned, Parameters: Owned>(
     .max_by(each => each.log_likelihood)
 }
 
-// Tries runs of every length from each part, mostly around the steps that it fits worst.
-fn Division.first_cut<Observation: Owned, Parameters: Owned>(
+// Returns the likeliest of the cuts that are seeded by some random runs from each part.
+fn Division.best_trial_cut<Observation: Owned, Parameters: Owned>(
   self,
   dataset: Dataset<Observation, Parameters>,
   edit rng: random.Rng,
 ) -> Cut? {
-  run_count = max(runs_tried / @parts.size, least_runs_per_part)
-
-  // A low cost lets a rough guess take some steps, and a high one keeps it from taking too many.
-  caution = 0.25 + rng.float()
-
-  // A mode with limits can only grow from its run, which mustn't reach into another mode's stay.
-  probe = fit_part(dataset, [rng.below(@scores.size)])
-  shortest = if probe is some(fit) and not fit.scores.all(is_possible) { 1.0 } else { shortest_run }
+  caution = least_caution + rng.float()
   var best: Cut? = none
+  for run in @trial_runs(dataset, edit rng) {
+    cut = @cut_from_seed(dataset, run, @scores, caution * F64(run.size).ln()) else continue
+    if best is some(leader) and not cut.is_likelier(than: leader) { continue }
+    best = cut
+  }
+
+  best
+}
+
+// Picks runs of steps from each part, mostly around those that it fits worst. Their lengths are
+// spread on a logarithmic scale, from the shortest up to half of the part.
+fn Division.trial_runs<Observation: Owned, Parameters: Owned>(
+  self,
+  dataset: Dataset<Observation, Parameters>,
+  edit rng: random.Rng,
+) -> List<[Int]> {
+  run_count = max(runs_tried / @parts.size, least_runs_per_part)
+  probe = fit_part(dataset, [rng.below(@scores.size)])
+  has_limits = probe is some(fit) and not fit.scores.all(is_possible)
+  shortest = if has_limits { shortest_run_with_limits } else { shortest_run }
+
+  var runs = List<[Int]>()
   for part in @parts {
     scores = part.map(step => @scores[step])
     top = scores.max() else panic("no part is empty")
@@ -167,20 +226,34 @@ fn Division.first_cut<Observation: Owned, Parameters: Owned>(
       length = ideal.round().to_int_clamped(1, part.size)
       middle = rng.weighted(shortfalls) else rng.below(part.size)
       start = (middle - length / 2).clamp(0, part.size - length)
-      cut = @cut(dataset, part[start..start + length], @scores, caution * F64(length).ln())
-        else continue
-      if best is some(leader) and not cut.beats(leader) { continue }
-      best = cut
+      runs.push(part[start..start + length])
     }
   }
 
-  best
+  runs
+}
+
+// Cuts again from all the steps that a cut took, for as long as that's likelier.
+fn Division.refined_cut<Observation: Owned, Parameters: Owned>(
+  self,
+  dataset: Dataset<Observation, Parameters>,
+  take cut: Cut,
+) -> Cut {
+  for _ in 0..most_refinements {
+    stay = mean_stay(cut.part)
+    if stay < shortest_refined_stay and cut.scores.all(is_possible) { break }
+    next = @cut_from_seed(dataset, cut.part, cut.rival_scores, stay.ln()) else break
+    if not next.is_likelier(than: cut) { break }
+    cut = next
+  }
+
+  cut
 }
 
 // A run seldom has a mode's most extreme readings, and refitting can't reach a step that's been
 // ruled out. So this tries such steps: first the one that's fitted worst, then those beside the new
 // part.
-fn Division.widened<Observation: Owned, Parameters: Owned>(
+fn Division.widened_cut<Observation: Owned, Parameters: Owned>(
   self,
   dataset: Dataset<Observation, Parameters>,
   take cut: Cut,
@@ -190,7 +263,8 @@ fn Division.widened<Observation: Owned, Parameters: Owned>(
   for _ in 0..most_widenings {
     step = cut.ruled_out_step(is_worst: failures == 0, edit rng) else break
     seed = (copy cut.part) + [step]
-    if @cut(dataset, seed, cut.rival_scores, cut.switch_cost) is some(next) and next.beats(cut) {
+    if @cut_from_seed(dataset, seed, cut.rival_scores, cut.switch_cost) is some(next)
+        and next.is_likelier(than: cut) {
       cut = next
       failures = 0
     } else {
@@ -202,18 +276,20 @@ fn Division.widened<Observation: Owned, Parameters: Owned>(
   cut
 }
 
+// Picks a step that the new part's mode can't produce: the one that's fitted worst, or else a
+// random one beside the part.
 fn Cut.ruled_out_step(self, is_worst: Bool, edit rng: random.Rng) -> Int? {
   steps = all_steps(@scores.size).filter(step => not is_possible(@scores[step]))
   if is_worst { return steps.min_by(step => @rival_scores[step]) }
 
-  // A step with the part on both sides is far likelier to belong to it than one at a stay's end.
   part = Set.of(@part)
-  weights = steps.map(step => [0.0, 1.0, 8.0][Int(part.has(step - 1)) + Int(part.has(step + 1))])
+  weights =
+    steps.map(step => weight_by_neighbors[Int(part.has(step - 1)) + Int(part.has(step + 1))])
   steps[try rng.weighted(weights)]
 }
 
 // Fits a mode to the seed, and gives it the stretches where it beats the rival scores.
-fn Division.cut<Observation: Owned, Parameters: Owned>(
+fn Division.cut_from_seed<Observation: Owned, Parameters: Owned>(
   self,
   dataset: Dataset<Observation, Parameters>,
   seed: [Int],
@@ -248,20 +324,10 @@ fn Division.cut<Observation: Owned, Parameters: Owned>(
   }
 }
 
-fn Cut.beats(self, other: Cut) -> Bool { @division.log_likelihood > other.division.log_likelihood }
-
-// Splits the largest part at its longest break, or else in the middle. That's for a mode that the
-// scores don't call for, though what's forbidden may.
-fn Division.halved<Observation: Owned, Parameters: Owned>(
-  self,
-  dataset: Dataset<Observation, Parameters>,
-) -> Division? {
-  var parts = copy @parts
-  edit part = parts.max_by(each => each.size) else panic("there's always a part")
-  breaks =
-    List.filled_by(part.size - 1, at => (part[at + 1] - part[at], min(at, part.size - 2 - at)))
-  later = part.split_off(try breaks.find_max_by(each => each) + 1)
-  Division.fitted(dataset, parts + [later])
+// This needs no margin, since it only picks among cuts of one division, and the winner still has to
+// be clearly likelier than not cutting. Small gains also add up, as when a cut widens step by step.
+fn Cut.is_likelier(self, than: Cut) -> Bool {
+  @division.log_likelihood > than.division.log_likelihood
 }
 
 // Scores these steps in the mode that fits the part.
