@@ -1,8 +1,7 @@
 // Says, for the claims, what one sequence adds to the count of a transition. None of this is run.
 
 import ./chain { Chain }
-import ./inference { smallest_safe_sum }
-import ./logarithms { Precise }
+import ./logarithms { Precise, smallest_safe_sum }
 
 // Adds one term to `total` for each pair of neighboring steps, starting with the last pair. That
 // order matters only to the rounding.

@@ -16,7 +16,7 @@
 // 3. `widened_cut` adds steps that the cut's mode rules out, one at a time.
 
 import random
-import ./inference { is_possible }
+import ./logarithms { is_possible }
 import ./parts { Part, all_steps, completed, count_moves, fit_part }
 import ./training { Dataset }
 

@@ -6,11 +6,9 @@
 
 import ./chain { Chain, Counts, Mode }
 import ./counting { less_peak, log_ways_into, plain_ways_into, plus_pair, plus_pairs, ways_into }
-import ./logarithms { Precise, exact_sum }
+import ./logarithms { Precise, exact_sum, is_possible, smallest_safe_sum }
 import ./problem { Position, Problem }
-
-// A sum of chances that's smaller than this may be missing terms that underflowed.
-internal const smallest_safe_sum = 1e-200
+import ./rows { is_certain, is_square }
 
 // The known mode of some of a sequence's steps.
 pub type Labels = Map<Size, Mode>
@@ -61,16 +59,6 @@ pub spec fn keeps_labels(probabilities: [List<F64>], labels: Labels) -> Bool {
   every step, row in probabilities {
     if labels.get(step) is some(label) { is_certain(row, label) }
   }
-}
-
-pub spec fn is_certain(row: [F64], label: Int) -> Bool {
-  0 <= label < row.size and every mode, chance in row {
-    chance == if mode == label { 1.0 } else { 0.0 }
-  }
-}
-
-pub spec fn is_square(rows: [List<F64>], size: Int) -> Bool {
-  rows.size == size and every row in rows { row.size == size }
 }
 
 pub spec fn has_counted(
@@ -171,8 +159,6 @@ fn is_linked(scores: [F64], chance: fn(Mode) -> F64) -> Bool {
 
   false
 }
-
-internal fn is_possible(score: F64) -> Bool { score > -F64.infinity() }
 
 // This is `forward` in a form that a claim can call.
 internal fn log_beliefs_of(

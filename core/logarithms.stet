@@ -1,5 +1,12 @@
 // Arithmetic on the logarithms of chances.
 
+// A sum of chances that's smaller than this may be missing terms that underflowed, so it has to be
+// worked out in logarithms.
+internal const smallest_safe_sum = 1e-200
+
+// Says whether a score, or any other logarithm of a chance, is of one that's above 0.
+internal fn is_possible(score: F64) -> Bool { score > -F64.infinity() }
+
 // Returns the logarithm of the sum of two numbers, given theirs.
 pub fn log_add(a: F64, b: F64) -> F64 {
   high = max(a, b)

@@ -1,8 +1,8 @@
 // Says what a chain is likely to do, given each mode's chance at the next step. Nothing here
 // subtracts one chance from another, so rare things keep their leading digits.
 
-import ./inference { is_square }
 import ./problem { Problem }
+import ./rows { is_square }
 
 // A number of steps ahead. The next step is 1 ahead.
 pub type Horizon = Size where it >= 1

@@ -2,9 +2,10 @@
 
 import ./chain { Chain, Counts }
 import ./counting { only_starts, plus_pairs }
-import ./inference { Labels, is_certain, is_square }
+import ./inference { Labels }
 import ./logarithms { Precise }
 import ./problem { Position, Problem }
+import ./rows { is_certain, is_square }
 
 // One unbroken run of observations. `labels` maps a step to the mode that it's known to be in.
 pub data Sequence<Observation: Owned> { observations: List<Observation>, labels: Labels = Map() }

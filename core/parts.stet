@@ -2,7 +2,7 @@
 
 import random
 import ./chain { Counts }
-import ./inference { is_possible }
+import ./logarithms { is_possible }
 import ./training { Dataset }
 
 // A step is a position in `Dataset.observations`.

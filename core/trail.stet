@@ -2,7 +2,7 @@
 // say that, since scores near the lowest float can overflow even its logarithm.
 
 import ./chain { Chain, Mode }
-import ./inference { is_possible }
+import ./logarithms { is_possible }
 
 // One path through the steps so far. `score` is the sum of its scores, and `steps` is how many it
 // took before that overflowed, which is nearly always all of them.

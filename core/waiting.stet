@@ -4,8 +4,7 @@
 // end is infinite.
 
 import ./chain { Mode }
-import ./inference { is_possible }
-import ./logarithms { log_add }
+import ./logarithms { is_possible, log_add }
 
 // Where a path goes next, among the modes that aren't folded yet, and the mean number of steps that
 // it spends on the way.

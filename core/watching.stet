@@ -1,11 +1,11 @@
 // Follows one sequence as it happens. This is the forward half of inference, one step at a time.
 
 import ./chain { Chain, Mode, Transition }
-import ./inference { is_certain }
 import ./logarithms { Precise }
 import ./looking_ahead { Horizon, are_chances, has_path, is_set, members }
 import ./model { Model, check_scores }
 import ./problem { Position, Problem }
+import ./rows { is_certain }
 import ./trail { Trail, best_into, extend_all, map_reachable }
 import ./updating { Update, log_arrival }
 import ./waiting
