@@ -64,8 +64,12 @@ pub fn Counts.zero(mode_count: Size) -> Counts {
 }
 
 // Adds up the expected transitions from this mode to all the others.
-internal fn Counts.departures(self, mode: Mode) -> F64 {
-  row = @transitions[mode]
+internal fn Counts.departures(self, mode: Mode) -> F64 { sum_of_exits(@transitions, mode) }
+
+// Adds up a mode's row of counts or chances, but for staying. Subtracting that from the row's total
+// would round a very rare exit away.
+fn sum_of_exits(transitions: [List<F64>], mode: Mode) -> F64 {
+  row = transitions[mode]
   row[..mode].sum() + row[mode + 1..].sum()
 }
 
@@ -100,13 +104,7 @@ pub spec fn Chain.rules_out_only(self, forbidden: Set<Transition>) -> Bool {
 internal fn Chain.from_counts(take topology: Topology, counts: Counts) -> Chain {
   claim identical(result.topology, old topology)
 
-  size = topology.mode_count
-  initial = shares(counts.initial[..size], List.filled(size, true))
-  transitions = List.filled_by(size, from => {
-    shares(counts.transitions[from], List.filled_by(size, to => topology.allows(from, to)))
-  })
-
-  Chain { topology, initial, transitions }
+  Chain.shared_by(topology, counts, shares)
 }
 
 // Returns the chain in which all that's allowed is equally likely.
@@ -120,10 +118,19 @@ internal fn Chain.smoothed(take topology: Topology, counts: Counts) -> Chain {
   claim identical(result.topology, old topology)
   claim result.rules_out_only(result.topology.forbidden)
 
+  Chain.shared_by(topology, counts, smoothed_shares)
+}
+
+// `share` makes each row of chances from its counts, and from which of its choices are allowed.
+fn Chain.shared_by(
+  take topology: Topology,
+  counts: Counts,
+  share: fn([F64], [Bool]) -> List<F64>,
+) -> Chain {
   size = topology.mode_count
-  initial = smoothed_shares(counts.initial[..size], List.filled(size, true))
+  initial = share(counts.initial[..size], List.filled(size, true))
   transitions = List.filled_by(size, from => {
-    smoothed_shares(counts.transitions[from], List.filled_by(size, to => topology.allows(from, to)))
+    share(counts.transitions[from], List.filled_by(size, to => topology.allows(from, to)))
   })
 
   Chain { topology, initial, transitions }
@@ -161,13 +168,12 @@ fn shares(counts: [F64], is_allowed: [Bool]) -> List<F64> {
   })
 }
 
-// Returns the mean number of steps that a stay in this mode lasts, or none if it's never left.
+// Returns the mean number of steps that a stay in this mode lasts. It's none if the mode is never
+// left, or the stay is too long for a float.
 pub fn Chain.typical_stay(self, mode: Mode) -> F64? {
   require mode < @transitions.size
 
-  // Subtracting the chance of staying from 1 would round a very rare exit away.
-  row = @transitions[mode]
-  stay = 1.0 / (row[..mode].sum() + row[mode + 1..].sum())
+  stay = 1.0 / sum_of_exits(@transitions, mode)
   if stay.is_finite() { stay } else { none }
 }
 

@@ -1,4 +1,5 @@
-// The reasons why there may be no model.
+// The reasons why a call may be refused, whether it fits, estimates, watches, looks ahead or sets a
+// stay.
 
 import ./chain { Mode, Transition }
 
