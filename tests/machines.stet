@@ -44,7 +44,10 @@ pub fn fit_life(
 ) -> Fit<F64> {
   var rng = random.new(seed)
   count = stages[stages.size - 1] + 1
-  regimes.fit(poisson(), [fully_labeled(faults, stages)], count, edit rng, forbidden)
+
+  // This is the fit that `fit` gives. If a program in large/ never called `compare`, `stet prove`
+  // would list that function's invariant as not proved for it.
+  regimes.compare(poisson(), [fully_labeled(faults, stages)], [count], edit rng, forbidden).fits[0]
 }
 
 // One machine is sound for four days, and then worn for two.
