@@ -6,9 +6,11 @@ import ./machines { poisson }
 import /core/samples { Normal, log, normal, sequence, transitions }
 
 // These two treat a missing count as the README advises.
-fn score_if_read(rate: F64, faults: Int?) -> F64 { poisson().score(rate, faults else return 0.0) }
+fn score_unless_missing(rate: F64, faults: Int?) -> F64 {
+  poisson().score(rate, faults else return 0.0)
+}
 
-fn refit_if_read(days: [Int?], weights: [F64]) -> F64? {
+fn refit_unless_missing(days: [Int?], weights: [F64]) -> F64? {
   var read_days = List<Int>(), read_weights = List<F64>()
   for at, day in days {
     read_days.push(day else continue)
@@ -27,7 +29,7 @@ test "a glitch leaves one mode as the recommendation, until it's treated as miss
   expect glitched.recommended()?.model.modes.size == 1
   expect glitched.fits.map(fit => fit.rating.uses_every_mode) == [true, false, false, false]
 
-  family = Family { score: score_if_read, refit: refit_if_read, parameter_count: 1 }
+  family = Family { score: score_unless_missing, refit: refit_unless_missing, parameter_count: 1 }
   var gapped = Sequence<Int?> { observations: faults.map(count => some(count)) }
   gapped.observations[325] = none
   fit = regimes.compare(family, [gapped], [1, 2, 3, 4], edit rng, options: options).recommended()
